@@ -1,0 +1,14 @@
+# Notes
+
+## Open questions
+- **What does "single-color" cover?** Here it's one color for the whole tile. A shaded tile with one color in each pixel is indexed, with lists of one.
+- **What cache do the byte counts assume?** Here a tile stays on chip for a whole draw, as in a binning GPU, and nothing stays between draws. To count with no cache, draw one triangle at a time.
+- **May a tile shrink before the next clear?** The spec only says when it may expand. Here it takes the smallest form after every draw.
+
+## Rules that must always hold
+1. My picture is exactly the one I'd get with every sample stored separately.
+2. A tile expands only when its current form can't hold its contents.
+3. Triangles that share an edge never both claim a sample along it, and leave no crack between them.
+4. Each sample shows the nearest triangle that covers it.
+5. The bytes that a draw reports are those of the tiles that it loaded and stored.
+6. A draw that's refused changes nothing.
