@@ -1,0 +1,42 @@
+// How samples are laid out in a pixel, and pixels in a tile.
+
+pub const samples_per_pixel = 8
+pub const tile_side = 4
+pub const tile_pixels = tile_side * tile_side
+
+// A color or a depth takes this many bytes.
+pub const value_bytes = 4
+
+// The size of a tile of colors or depths that keeps every sample.
+pub const full_tile_bytes = tile_pixels * samples_per_pixel * value_bytes
+
+// Four 8-bit channels, as in 0xRRGGBBAA. They're all treated alike, so any other order works too.
+pub type Color = u32
+
+// A color or a depth for each sample of a pixel. It fills one vector register.
+pub type PixelSamples = [u32; samples_per_pixel]
+
+// A tile's pixels, row by row.
+pub type TileSamples = [PixelSamples; tile_pixels]
+
+// Returns a mask whose bit k is set if sample k passes the test.
+pub inline fn samples_where(passes: fn(Int) -> Bool) -> u8 {
+  var mask: u32 = 0
+  for k in 0..samples_per_pixel {
+    mask |= if passes(k) { u32(1) << k } else { 0 }
+  }
+
+  u8.wrap(mask)
+}
+
+// Takes the samples in `mask` from `chosen`, and the rest from `others`.
+pub inline fn select(mask: u8, chosen: PixelSamples, others: PixelSamples) -> PixelSamples {
+  var samples = splat(0)
+  for k in 0..samples_per_pixel {
+    samples[k] = if (u32(mask) & (u32(1) << k)) != 0 { chosen[k] } else { others[k] }
+  }
+
+  samples
+}
+
+pub inline fn splat(value: u32) -> PixelSamples { [value; samples_per_pixel] }
