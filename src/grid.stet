@@ -10,6 +10,11 @@ pub const value_bytes = 4
 // The size of a tile of colors or depths that keeps every sample.
 pub const full_tile_bytes = tile_pixels * samples_per_pixel * value_bytes
 
+// Samples lie on a grid of 16 steps to a pixel, in the standard 8x pattern of Direct3D and Vulkan.
+pub const steps_per_pixel = 16
+pub const sample_x: [i32; samples_per_pixel] = [9, 7, 13, 5, 3, 1, 11, 15]
+pub const sample_y: [i32; samples_per_pixel] = [5, 11, 9, 3, 13, 7, 15, 1]
+
 // Four 8-bit channels, as in 0xRRGGBBAA. They're all treated alike, so any other order works too.
 pub type Color = u32
 
@@ -40,3 +45,33 @@ pub inline fn select(mask: u8, chosen: PixelSamples, others: PixelSamples) -> Pi
 }
 
 pub inline fn splat(value: u32) -> PixelSamples { [value; samples_per_pixel] }
+
+// A set of a tile's samples, with a byte for each pixel.
+pub type Mask { halves: [u64; 2] }
+
+pub const no_samples = Mask { halves: [0, 0] }
+pub const all_samples = Mask { halves: [u64.max_value(); 2] }
+
+pub inline fn Mask.of_pixel(self, pixel: Int) -> u8 {
+  u8.wrap(@halves[pixel >> 3] >> (8 * (pixel & 7)))
+}
+
+pub inline fn Mask.add(edit self, pixel: Int, samples: u8) {
+  @halves[pixel >> 3] |= u64(samples) << (8 * (pixel & 7))
+}
+
+pub inline fn Mask.is_empty(self) -> Bool { (@halves[0] | @halves[1]) == 0 }
+
+// Pixels from `left` and `top`, up to but not including `right` and `bottom`.
+pub data Rect { left: Int, top: Int, right: Int, bottom: Int }
+
+pub inline fn Rect.is_empty(self) -> Bool { @left >= @right or @top >= @bottom }
+
+pub inline fn Rect.intersection(self, other: Rect) -> Rect {
+  Rect {
+    left: max(@left, other.left),
+    top: max(@top, other.top),
+    right: min(@right, other.right),
+    bottom: min(@bottom, other.bottom),
+  }
+}

@@ -1,0 +1,125 @@
+// Which samples a triangle covers. It's all exact integer arithmetic, so neighbors always agree.
+
+import ./grid {
+  Mask, Rect, all_samples, no_samples, sample_x, sample_y, samples_per_pixel, samples_where,
+  steps_per_pixel, tile_pixels, tile_side,
+}
+
+// Positions are 16.8 fixed point, as in Direct3D. That's the widest format in which an edge's
+// values across a tile fit in 32-bit lanes.
+pub const max_coordinate = 32_768
+pub const units_per_pixel = 256
+pub const units_per_step = units_per_pixel / steps_per_pixel
+const max_units = max_coordinate * units_per_pixel
+
+pub type Units = Int where -max_units <= it <= max_units
+pub type PixelCoordinate = Int where 0 <= it < max_coordinate
+pub data Point { x: Units, y: Units }
+
+// Twice the triangle's area, which is positive if its corners run clockwise on the screen.
+pub fn double_area(a: Point, b: Point, c: Point) -> Int {
+  (b.x - a.x) * (c.y - a.y) - (b.y - a.y) * (c.x - a.x)
+}
+
+type Slope = Int where -2 * max_units <= it <= 2 * max_units
+
+// A linear function of a position in steps, which is negative outside the edge.
+type Edge { per_x: Slope, per_y: Slope, at_origin: Int }
+
+// The inside is to the right, for someone who walks the edge on the screen.
+inline fn Edge.new(from: Point, to: Point) -> Edge {
+  (per_x, per_y) = (from.y - to.y, to.x - from.x)
+
+  // A sample that's exactly on an edge counts only if that's a left or a top edge.
+  is_top_left = per_x > 0 or (per_x == 0 and per_y > 0)
+  in_units = from.x * to.y - to.x * from.y - Int(not is_top_left)
+  Edge { per_x, per_y, at_origin: in_units.floor_div(units_per_step) }
+}
+
+inline fn Edge.at(self, x: Int, y: Int) -> Int { @per_x * x + @per_y * y + @at_origin }
+
+// `bounds` holds every pixel in which the triangle may cover a sample.
+pub type Outline { edges: [Edge; 3], pub readonly bounds: Rect }
+
+// Takes the corners in either order. Returns none if they enclose no area.
+pub fn Outline.new(a: Point, b: Point, c: Point) -> Outline? {
+  area = double_area(a, b, c)
+  if area == 0 { return none }
+  (second, third) = if area > 0 { (b, c) } else { (c, b) }
+
+  Outline {
+    edges: [Edge(a, second), Edge(second, third), Edge(third, a)],
+    bounds: Rect {
+      left: min(a.x, min(b.x, c.x)).floor_div(units_per_pixel),
+      top: min(a.y, min(b.y, c.y)).floor_div(units_per_pixel),
+      right: max(a.x, max(b.x, c.x)).ceil_div(units_per_pixel),
+      bottom: max(a.y, max(b.y, c.y)).ceil_div(units_per_pixel),
+    },
+  }
+}
+
+// Whether the triangle claims a sample at this position, in steps.
+spec fn Outline.covers(self, x: Int, y: Int) -> Bool {
+  every edge in @edges { edge.per_x * x + edge.per_y * y + edge.at_origin >= 0 }
+}
+
+// Returns the samples that the triangle covers in the tile that starts at this pixel.
+pub simd fn Outline.coverage(self, left: PixelCoordinate, top: PixelCoordinate) -> Mask {
+  tested claim every pixel in 0..tile_pixels {
+    every k in 0..samples_per_pixel {
+      (((result.of_pixel(pixel) >> k) & 1) == 1) == @covers(
+        (left + pixel % tile_side) * steps_per_pixel + sample_x[k],
+        (top + pixel / tile_side) * steps_per_pixel + sample_y[k],
+      )
+    }
+  }
+
+  reach = tile_side * steps_per_pixel - 1
+  var at_corner = [i32(0); 3], is_inside = true
+  for e in 0..3 {
+    edge = @edges[e]
+    value = edge.at(left * steps_per_pixel, top * steps_per_pixel)
+    largest_rise = (max(edge.per_x, 0) + max(edge.per_y, 0)) * reach
+    largest_fall = (max(-edge.per_x, 0) + max(-edge.per_y, 0)) * reach
+    if value + largest_rise < 0 { return no_samples }
+    is_inside &= value >= largest_fall
+
+    // An edge with the whole tile inside it is moved up to the tile, so that its values fit too.
+    at_corner[e] = i32(min(value, largest_fall))
+  }
+
+  if is_inside { all_samples } else { @test_samples(at_corner) }
+}
+
+// An edge changes by at most 2 * 2^24 * 63 across a tile, so every value that is tested fits. Only
+// the unused step past the last row or column can wrap.
+inline fn Outline.test_samples(self, at_corner: [i32; 3]) -> Mask {
+  var in_row = [[i32(0); samples_per_pixel]; 3], per_column = [i32(0); 3], per_row = [i32(0); 3]
+  for e in 0..3 {
+    (per_x, per_y) = (i32(@edges[e].per_x), i32(@edges[e].per_y))
+    (per_column[e], per_row[e]) = (per_x * steps_per_pixel, per_y * steps_per_pixel)
+    for k in 0..samples_per_pixel {
+      in_row[e][k] = at_corner[e] +% per_x *% sample_x[k] +% per_y *% sample_y[k]
+    }
+  }
+
+  var covered = no_samples
+  for row in 0..tile_side {
+    var values = copy in_row
+    for column in 0..tile_side {
+      outside = samples_where(k => (values[0][k] | values[1][k] | values[2][k]) < 0)
+      covered.add(row * tile_side + column, ~outside)
+      advance(edit values, per_column)
+    }
+
+    advance(edit in_row, per_row)
+  }
+
+  covered
+}
+
+inline fn advance(edit values: [[i32; samples_per_pixel]; 3], changes: [i32; 3]) {
+  for e in 0..3 {
+    for k in 0..samples_per_pixel { values[e][k] = values[e][k] +% changes[e] }
+  }
+}
