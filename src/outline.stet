@@ -38,11 +38,15 @@ inline fn Edge.new(from: Point, to: Point) -> Edge {
 
 inline fn Edge.at(self, x: Int, y: Int) -> Int { @per_x * x + @per_y * y + @at_origin }
 
+spec fn Edge.includes(self, x: Int, y: Int) -> Bool { @per_x * x + @per_y * y + @at_origin >= 0 }
+
 // `bounds` holds every pixel in which the triangle may cover a sample.
 pub type Outline { edges: [Edge; 3], pub readonly bounds: Rect }
 
 // Takes the corners in either order. Returns none if they enclose no area.
 pub fn Outline.new(a: Point, b: Point, c: Point) -> Outline? {
+  claim (result is none) == (double_area(a, b, c) == 0)
+
   area = double_area(a, b, c)
   if area == 0 { return none }
   (second, third) = if area > 0 { (b, c) } else { (c, b) }
@@ -60,7 +64,7 @@ pub fn Outline.new(a: Point, b: Point, c: Point) -> Outline? {
 
 // Whether the triangle claims a sample at this position, in steps.
 spec fn Outline.covers(self, x: Int, y: Int) -> Bool {
-  every edge in @edges { edge.per_x * x + edge.per_y * y + edge.at_origin >= 0 }
+  @edges[0].includes(x, y) and @edges[1].includes(x, y) and @edges[2].includes(x, y)
 }
 
 // Returns the samples that the triangle covers in the tile that starts at this pixel.
@@ -122,4 +126,37 @@ inline fn advance(edit values: [[i32; samples_per_pixel]; 3], changes: [i32; 3])
   for e in 0..3 {
     for k in 0..samples_per_pixel { values[e][k] = values[e][k] +% changes[e] }
   }
+}
+
+spec fn claims_sample(a: Point, b: Point, c: Point, x: Int, y: Int) -> Bool {
+  Outline.new(a, b, c) is some(outline) and outline.covers(x, y)
+}
+
+// Every position belongs to exactly one side of an edge.
+pub proof fn an_edge_leaves_no_gap_or_overlap(a: Point, b: Point, x: Int, y: Int) {
+  require a != b  // Otherwise the triangle has no area, and gets no edges.
+
+  claim Edge(a, b).includes(x, y) != Edge(b, a).includes(x, y)
+}
+
+// Two triangles on opposite sides of the edge from a to b never claim the same sample.
+pub proof fn neighbors_share_no_sample(a: Point, b: Point, c: Point, d: Point, x: Int, y: Int) {
+  require double_area(a, b, c) >= 0, double_area(a, b, d) <= 0
+
+  claim not (claims_sample(a, b, c, x, y) and claims_sample(a, b, d, x, y))
+}
+
+// These two swaps give all six orders, so the rule above holds however the corners are listed.
+pub proof fn corner_order_is_ignored(a: Point, b: Point, c: Point, x: Int, y: Int) {
+  claim claims_sample(a, b, c, x, y) == claims_sample(a, c, b, x, y)
+  claim claims_sample(a, b, c, x, y) == claims_sample(b, a, c, x, y)
+}
+
+// A triangle claims all that's strictly inside it, and nothing that's strictly outside.
+pub proof fn the_inside_is_claimed(a: Point, b: Point, c: Point, at: Point, x: Int, y: Int) {
+  require double_area(a, b, c) > 0, at.x == 16 * x, at.y == 16 * y
+
+  spec least = min(double_area(a, b, at), min(double_area(b, c, at), double_area(c, a, at)))
+  claim if least > 0 { claims_sample(a, b, c, x, y) }
+  claim if least < 0 { not claims_sample(a, b, c, x, y) }
 }
