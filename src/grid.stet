@@ -62,6 +62,20 @@ pub inline fn Mask.add(edit self, pixel: Int, samples: u8) {
 
 pub inline fn Mask.is_empty(self) -> Bool { (@halves[0] | @halves[1]) == 0 }
 
+// Visits each pixel that has a sample in the set, with its number and those samples.
+pub inline fn Mask.each_pixel(self, visit: fn(Int, u8)) {
+  for half in 0..2 {
+    var rest = @halves[half]
+    while rest != 0 {
+      decreases rest
+
+      shift = rest.trailing_zeros() & 56
+      visit(8 * half + (shift >> 3), u8.wrap(rest >> shift))
+      rest &= ~(u64(0xff) << shift)
+    }
+  }
+}
+
 // Pixels from `left` and `top`, up to but not including `right` and `bottom`.
 pub data Rect { left: Int, top: Int, right: Int, bottom: Int }
 
