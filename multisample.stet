@@ -3,8 +3,88 @@
 
 pub module
 
-import ./src/grid
-import ./src/tile
+import ./src/bin { Bin, bin_side }
+import ./src/grid { Rect, samples_per_pixel, tile_side }
+import ./src/outline { max_coordinate }
+import ./src/tile { Tile }
+import ./src/triangle { Prepared, check_vertices, prepare }
 
 pub type Color = grid.Color
+pub type Vertex = triangle.Vertex
+pub type Triangle = triangle.Triangle
+pub type BadVertex = triangle.BadVertex
 pub type Form = tile.Form
+
+// A width or a height, in pixels. No vertex could reach the far side of a larger target.
+pub type Side = Int where 1 <= it <= max_coordinate
+
+pub type Target {
+  pub readonly width: Side,
+  pub readonly height: Side,
+  pub readonly background: Color,
+
+  // Row by row.
+  bins: List<Bin>,
+}
+
+// Returns a target that's cleared to `background`.
+pub fn Target.new(width: Side, height: Side, background: Color) -> Target {
+  var bins = List<Bin>()
+  for top in 0..height by bin_side {
+    for left in 0..width by bin_side {
+      (right, bottom) = (min(left + bin_side, width), min(top + bin_side, height))
+      bins.push(Bin(Rect { left, top, right, bottom }))
+    }
+  }
+
+  Target { width, height, background, bins }
+}
+
+// Puts every tile in the cleared form, and forgets all depths.
+pub fn Target.clear(edit self, background: Color) {
+  @background = background
+  for edit each in @bins { each.clear() }
+}
+
+// Draws the triangles in order, each in its own color. A sample takes a triangle's color if the
+// triangle covers it and is strictly nearer than what's there.
+pub fn Target.draw(edit self, triangles: [Triangle]) fails BadVertex {
+  claim if fails { identical(self, old self) }
+
+  check_vertices(triangles)
+  prepared = triangles.map(prepare)
+  for number, queue in @sort_into_bins(prepared) {
+    @bins[number].draw(prepared, queue, @background, (at, _, _) => triangles[at].color)
+  }
+}
+
+// Lists the triangles that may reach each bin, in the order they're to be drawn.
+fn Target.sort_into_bins(self, triangles: [Prepared?]) -> Map<Int, List<Size>> {
+  whole = Rect { left: 0, top: 0, right: @width, bottom: @height }
+  var queues = Map<Int, List<Size>>()
+  for number, each in triangles {
+    prepared = each else continue
+    bounds = prepared.outline.bounds.intersection(whole)
+    if bounds.is_empty() { continue }
+    for y in (bounds.top & -bin_side)..bounds.bottom by bin_side {
+      for x in (bounds.left & -bin_side)..bounds.right by bin_side {
+        queues.get_or_insert(@bin_number(x, y), []).push(number)
+      }
+    }
+  }
+
+  queues
+}
+
+// Returns the colors of a pixel's samples, in the order of the standard 8x pattern.
+pub fn Target.samples_at(self, x: Int, y: Int) -> [Color; samples_per_pixel] {
+  require 0 <= x < @width, 0 <= y < @height
+
+  @tile_at(x, y).unpack(@background)[y % tile_side * tile_side + x % tile_side]
+}
+
+fn Target.tile_at(self, x: Size, y: Size) -> read Tile { @bins[@bin_number(x, y)].tile_at(x, y) }
+
+fn Target.bin_number(self, x: Size, y: Size) -> Int {
+  y / bin_side * @width.ceil_div(bin_side) + x / bin_side
+}

@@ -62,6 +62,14 @@ pub inline fn Mask.add(edit self, pixel: Int, samples: u8) {
 
 pub inline fn Mask.is_empty(self) -> Bool { (@halves[0] | @halves[1]) == 0 }
 
+pub inline fn Mask.union(self, other: Mask) -> Mask {
+  Mask { halves: [@halves[0] | other.halves[0], @halves[1] | other.halves[1]] }
+}
+
+pub inline fn Mask.intersection(self, other: Mask) -> Mask {
+  Mask { halves: [@halves[0] & other.halves[0], @halves[1] & other.halves[1]] }
+}
+
 // Visits each pixel that has a sample in the set, with its number and those samples.
 pub inline fn Mask.each_pixel(self, visit: fn(Int, u8)) {
   for half in 0..2 {
@@ -87,5 +95,12 @@ pub inline fn Rect.intersection(self, other: Rect) -> Rect {
     top: max(@top, other.top),
     right: min(@right, other.right),
     bottom: min(@bottom, other.bottom),
+  }
+}
+
+// Visits the first pixel of each tile that the rectangle reaches, row by row.
+pub inline fn Rect.each_tile(self, visit: fn(Int, Int)) {
+  for top in (@top & -tile_side)..@bottom by tile_side {
+    for left in (@left & -tile_side)..@right by tile_side { visit(left, top) }
   }
 }

@@ -1,0 +1,61 @@
+// Checks a caller's triangle, and turns it into fixed point.
+
+import ./depth { Depth, Plane, max_depth }
+import ./grid { Color }
+import ./outline { Outline, Point, max_coordinate, units_per_pixel }
+
+// x and y are in pixels from the target's top left corner, so the first pixel's center is at
+// (0.5, 0.5). z runs from 0, which is nearest, to 1.
+pub data Vertex { x: F64, y: F64, z: F64 }
+
+pub fn Vertex.new(x: F64, y: F64, z: F64) -> Vertex { Vertex { x, y, z } }
+
+// The corners may run either way around.
+pub data Triangle { corners: [Vertex; 3], color: Color }
+
+// A vertex that's out of range or isn't a number. Both positions count from 0.
+pub data BadVertex { triangle: Int, corner: Int }
+
+pub BadVertex is Shown {
+  fn text(self) -> LogLine {
+    "triangle {@triangle}, corner {@corner}: x and y must be within ±{max_coordinate}, z in 0 to 1"
+  }
+}
+
+fn Vertex.is_in_range(self) -> Bool {
+  @x.abs() <= F64(max_coordinate) and @y.abs() <= F64(max_coordinate) and 0.0 <= @z <= 1.0
+}
+
+pub fn check_vertices(triangles: [Triangle]) fails BadVertex {
+  claim fails == triangles.any(each => each.corners.any(vertex => not vertex.is_in_range()))
+
+  for number, triangle in triangles {
+    if triangle.corners.find_where(vertex => not vertex.is_in_range()) is some(corner) {
+      fail BadVertex { triangle: number, corner }
+    }
+  }
+}
+
+// A triangle that's ready to be drawn.
+pub data Prepared { outline: Outline, plane: Plane }
+
+// The vertices must have passed `check_vertices`. Returns none if the triangle has no area.
+pub fn prepare(triangle: Triangle) -> Prepared? {
+  [a, b, c] = triangle.corners
+  points = [a.point(), b.point(), c.point()]
+  Prepared {
+    outline: try Outline.new(points[0], points[1], points[2]),
+    plane: Plane(points, [a.depth(), b.depth(), c.depth()]),
+  }
+}
+
+fn Vertex.point(self) -> Point {
+  Point { x: snap(@x, units_per_pixel), y: snap(@y, units_per_pixel) }
+}
+
+fn Vertex.depth(self) -> Depth { snap(@z, max_depth) }
+
+// Halves go up on both sides of zero, so that a shape isn't changed by moving it a whole pixel.
+inline fn snap(value: F64, scale: Int) -> Int {
+  (value * F64(scale) + 0.5).floor().to_int() else panic("a vertex wasn't checked")
+}

@@ -1,0 +1,21 @@
+// Colors and shapes that the tests share.
+
+import multisample { Color, Triangle, Vertex }
+
+pub const black: Color = 0x000000ff
+pub const white: Color = 0xffffffff
+pub const red: Color = 0xff0000ff
+pub const blue: Color = 0x0000ffff
+
+pub fn rectangle(from: (F64, F64), to: (F64, F64), z: F64, color: Color) -> List<Triangle> {
+  (first, last) = (Vertex(from.0, from.1, z), Vertex(to.0, to.1, z))
+  [
+    Triangle { corners: [first, Vertex(to.0, from.1, z), last], color },
+    Triangle { corners: [first, Vertex(from.0, to.1, z), last], color },
+  ]
+}
+
+// Covers any target.
+pub fn backdrop(z: F64, color: Color) -> List<Triangle> {
+  rectangle((-32_768.0, -32_768.0), (32_768.0, 32_768.0), z, color)
+}
