@@ -6,6 +6,7 @@ pub module
 import ./src/bin { Bin, bin_side }
 import ./src/grid { Rect, samples_per_pixel, tile_side }
 import ./src/outline { max_coordinate }
+import ./src/picture
 import ./src/tile { Tile }
 import ./src/triangle { Prepared, check_vertices, prepare }
 
@@ -13,6 +14,7 @@ pub type Color = grid.Color
 pub type Vertex = triangle.Vertex
 pub type Triangle = triangle.Triangle
 pub type BadVertex = triangle.BadVertex
+pub type Picture = picture.Picture
 pub type Form = tile.Form
 
 // A width or a height, in pixels. No vertex could reach the far side of a larger target.
@@ -74,6 +76,18 @@ fn Target.sort_into_bins(self, triangles: [Prepared?]) -> Map<Int, List<Size>> {
   }
 
   queues
+}
+
+// Returns the picture, in which each pixel is the average of its eight samples.
+pub fn Target.resolve(self) -> Picture {
+  var pixels = List.filled(@width * @height, Color(0))
+  pixels.parallel_chunks(@width * bin_side, (start, edit band) => {
+    for x in 0..@width by bin_side {
+      @bins[@bin_number(x, start / @width)].resolve(@background, @width, edit band)
+    }
+  })
+
+  Picture { width: @width, height: @height, pixels }
 }
 
 // Returns the colors of a pixel's samples, in the order of the standard 8x pattern.

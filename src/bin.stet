@@ -5,6 +5,7 @@ import ./depth { cleared_depths }
 import ./grid {
   Color, Mask, Rect, TileSamples, all_samples, no_samples, select, splat, tile_pixels, tile_side,
 }
+import ./picture { average }
 import ./tile { Tile }
 import ./triangle { Prepared }
 
@@ -122,4 +123,20 @@ inline fn Bin.visible_samples(self, left: Int, top: Int) -> Mask {
   }
 
   visible
+}
+
+// Writes each pixel's average to `band`, which has the picture's rows that this bin is in.
+pub simd fn Bin.resolve(self, background: Color, width: Size, edit band: [Color]) {
+  @area.each_tile((left, top) => {
+    var averages = [Color(0); tile_pixels]
+    @tile_at(left, top)
+      .each_pixel(background, (pixel, samples) => { averages[pixel] = average(samples) })
+
+    for row in 0..min(tile_side, @area.bottom - top) {
+      start = (top - @area.top + row) * width + left
+      for column in 0..min(tile_side, @area.right - left) {
+        band[start + column] = averages[row * tile_side + column]
+      }
+    }
+  })
 }

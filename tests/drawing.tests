@@ -40,3 +40,11 @@ test "a draw with a bad vertex draws none of its triangles" {
   expect target.draw(triangles) fails BadVertex { triangle: 2, corner: 0 }
   expect target.samples_at(0, 0) == [black; 8]
 }
+
+test "the picture blends an edge with what's behind it" {
+  var target = Target(3, 2, black)
+  target.draw(rectangle((0.0, 0.0), (1.5, 1.125), 0.5, white))
+  picture = target.resolve()
+  expect picture.pixels == [white, 0x808080ff, black, 0x202020ff, black, black]
+  expect picture.at(0, 1) == 0x202020ff
+}

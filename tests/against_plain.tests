@@ -1,0 +1,88 @@
+// Draws random scenes on a Target and on a PlainTarget, and compares them after every draw.
+
+import multisample { Target, Triangle, Vertex }
+import random { Rng }
+import ./plain { PlainTarget }
+
+type Pair { target: Target, plain: PlainTarget }
+
+fn Pair.new(width: Int, height: Int, background: u32) -> Pair {
+  Pair { target: Target(width, height, background), plain: PlainTarget(width, height, background) }
+}
+
+fn Pair.clear(edit self, background: u32) {
+  @target.clear(background)
+  @plain = PlainTarget(@target.width, @target.height, background)
+  @expect_same()
+}
+
+fn Pair.draw(edit self, triangles: [Triangle]) {
+  @target.draw(triangles)
+  @plain.draw(triangles)
+  @expect_same()
+}
+
+fn Pair.expect_same(self) {
+  picture = @target.resolve()
+  for y in 0..@target.height {
+    for x in 0..@target.width {
+      expect (x, y, @target.samples_at(x, y).list()) == (x, y, @plain.samples_at(x, y))
+      expect picture.at(x, y) == @plain.average_at(x, y)
+    }
+  }
+}
+
+// Half of the colors come from just three, so that they often match each other or the background.
+fn any_color(edit rng: Rng) -> u32 {
+  u32(rng.below(if rng.chance(0.5) { 3 } else { 1 << 32 }))
+}
+
+// Most positions are on a coarse grid, so that edges meet samples and tile borders exactly.
+fn any_position(edit rng: Rng, center: Int, reach: F64, grid: F64) -> F64 {
+  position = F64(center) + (2.0 * rng.float() - 1.0) * reach
+  ((position * grid).round() / grid).clamp(-32_768.0, 32_768.0)
+}
+
+fn any_triangle(edit rng: Rng, target: Target, reaches: [F64]) -> Triangle {
+  (x, y) = (rng.between(-1, target.width), rng.between(-1, target.height))
+  reach = reaches[rng.below(reaches.size)]
+  grid = [1.0, 16.0, 16.0, 1000.0][rng.below(4)]
+  level: F64? = if rng.chance(0.4) { F64(rng.below(5)) / 4.0 } else { none }
+
+  var corners = [Vertex(0.0, 0.0, 0.0); 3]
+  for edit corner in corners {
+    corner.x = any_position(edit rng, x, reach, grid)
+    corner.y = any_position(edit rng, y, reach, grid)
+    corner.z = level else rng.float()
+  }
+
+  Triangle { corners, color: any_color(edit rng) }
+}
+
+// Each triangle's corners are within one of `reaches` of some pixel.
+fn compare_scene(edit rng: Rng, width: Int, height: Int, largest_draw: Int, reaches: [F64]) {
+  var pair = Pair(width, height, any_color(edit rng))
+  for _ in 0..6 {
+    if rng.chance(0.1) { pair.clear(any_color(edit rng)) }
+    count = rng.between(0, largest_draw)
+    pair.draw(List.filled_by(count, _ => any_triangle(edit rng, pair.target, reaches)))
+  }
+}
+
+test "triangles of every size" (seed: u64) {
+  var rng = random.new(seed)
+  (width, height) = (rng.between(1, 14), rng.between(1, 14))
+  compare_scene(edit rng, width, height, 6, [0.5, 3.0, 12.0, 100.0, 60_000.0])
+}
+
+test "crowded tiles" (seed: u64) {
+  var rng = random.new(seed)
+  (width, height) = (rng.between(1, 8), rng.between(1, 8))
+  compare_scene(edit rng, width, height, 120, [0.75, 1.0, 1.5])
+}
+
+test "a target of several bins" (seed: u64) {
+  var rng = random.new(seed)
+  (width, height) = (rng.between(32, 70), rng.between(32, 38))
+  compare_scene(edit rng, width, height, 4, [3.0, 30.0, 90.0])
+}

@@ -1,0 +1,87 @@
+// A slow target that stores every sample separately. It shares no code or constant with the
+// package, and works out each depth exactly, as a weighted mean of the corners'.
+
+import multisample { Triangle, Vertex }
+
+// Direct3D's standard 8x pattern, in 16ths of a pixel from the pixel's center.
+const pattern = [(1, -3), (-1, 3), (5, 1), (-3, -5), (-5, 5), (-7, -1), (3, 7), (7, -7)]
+
+type Sample { color: u32, depth: Int? = none }
+type Corner { x: Int, y: Int, z: Int = 0 }
+
+pub type PlainTarget { width: Int, height: Int, samples: List<Sample> }
+
+pub fn PlainTarget.new(width: Int, height: Int, background: u32) -> PlainTarget {
+  samples = List.filled(width * height * 8, Sample { color: background })
+  PlainTarget { width, height, samples }
+}
+
+pub fn PlainTarget.draw(edit self, triangles: [Triangle]) {
+  for triangle in triangles {
+    corners = triangle.corners.map(snapped)
+    columns = pixels_near(corners.map(corner => corner.x), @width)
+    for y in pixels_near(corners.map(corner => corner.y), @height) {
+      for x in columns {
+        for k, (dx, dy) in pattern {
+          at = Corner { x: x * 256 + 128 + dx * 16, y: y * 256 + 128 + dy * 16 }
+          depth = depth_at(corners, at) else continue
+          edit sample = @samples[(y * @width + x) * 8 + k]
+          if sample.depth is some(stored) and stored <= depth { continue }
+          sample = Sample { color: triangle.color, depth }
+        }
+      }
+    }
+  }
+}
+
+fn snapped(vertex: Vertex) -> Corner {
+  Corner {
+    x: nearest(vertex.x * 256.0),
+    y: nearest(vertex.y * 256.0),
+    z: nearest(vertex.z * 16_777_216.0),
+  }
+}
+
+fn nearest(value: F64) -> Int { (value + 0.5).floor().to_int() else panic("not a number") }
+
+fn pixels_near(positions: [Int], size: Int) -> List<Int> {
+  sorted = positions.sorted()
+  (first, end) = (max(sorted[0] / 256 - 1, 0), min(sorted[2] / 256 + 2, size))
+  List.filled_by(max(end - first, 0), i => first + i)
+}
+
+fn cross(a: Corner, b: Corner, c: Corner) -> Int {
+  (a.x - c.x) * (b.y - c.y) - (a.y - c.y) * (b.x - c.x)
+}
+
+// Returns none if the sample isn't covered.
+fn depth_at(corners: [Corner], at: Corner) -> Int? {
+  area = cross(corners[0], corners[1], corners[2])
+  if area == 0 { return none }
+
+  var weighted: i128 = 0
+  for i in 0..3 {
+    (from, to) = (corners[(i + 1) % 3], corners[(i + 2) % 3])
+    weight = cross(from, to, at)
+
+    // A sample on an edge is treated as if it were a little to the right, or else a little lower.
+    var side = weight
+    if side == 0 { side = cross(from, to, Corner { x: at.x + 1, y: at.y }) }
+    if side == 0 { side = cross(from, to, Corner { x: at.x, y: at.y + 1 }) }
+    if side.sign() != area.sign() { return none }
+    weighted += i128(weight) * corners[i].z
+  }
+
+  Int(weighted / area)
+}
+
+pub fn PlainTarget.samples_at(self, x: Int, y: Int) -> List<u32> {
+  @samples.chunk(y * @width + x, 8).map(sample => sample.color)
+}
+
+pub fn PlainTarget.average_at(self, x: Int, y: Int) -> u32 {
+  colors = @samples_at(x, y)
+  u32([1, 0x100, 0x1_0000, 0x100_0000].sum(place => {
+    (colors.sum(color => Int(color) / place % 256) + 4) / 8 * place
+  }))
+}
