@@ -4,10 +4,11 @@
 pub module
 
 import ./src/bin { Bin, bin_side }
-import ./src/grid { Rect, samples_per_pixel, tile_side }
+import ./src/grid { Rect, samples_per_pixel }
 import ./src/outline { max_coordinate }
 import ./src/picture
 import ./src/tile { Tile }
+import ./src/tile_map
 import ./src/triangle { Prepared, check_vertices, prepare }
 
 pub type Color = grid.Color
@@ -16,6 +17,11 @@ pub type Triangle = triangle.Triangle
 pub type BadVertex = triangle.BadVertex
 pub type Picture = picture.Picture
 pub type Form = tile.Form
+pub type TileInfo = tile_map.TileInfo
+pub type TileMap = tile_map.TileMap
+
+// A tile is a square of this many pixels each way.
+pub const tile_side = grid.tile_side
 
 // A width or a height, in pixels. No vertex could reach the far side of a larger target.
 pub type Side = Int where 1 <= it <= max_coordinate
@@ -62,11 +68,10 @@ pub fn Target.draw(edit self, triangles: [Triangle]) fails BadVertex {
 
 // Lists the triangles that may reach each bin, in the order they're to be drawn.
 fn Target.sort_into_bins(self, triangles: [Prepared?]) -> Map<Int, List<Size>> {
-  whole = Rect { left: 0, top: 0, right: @width, bottom: @height }
   var queues = Map<Int, List<Size>>()
   for number, each in triangles {
     prepared = each else continue
-    bounds = prepared.outline.bounds.intersection(whole)
+    bounds = prepared.outline.bounds.intersection(@area())
     if bounds.is_empty() { continue }
     for y in (bounds.top & -bin_side)..bounds.bottom by bin_side {
       for x in (bounds.left & -bin_side)..bounds.right by bin_side {
@@ -90,12 +95,25 @@ pub fn Target.resolve(self) -> Picture {
   Picture { width: @width, height: @height, pixels }
 }
 
+// Returns each tile's form and size.
+pub fn Target.tile_map(self) -> TileMap {
+  var tiles = List<TileInfo>()
+  @area().each_tile((left, top) => {
+    stored = @tile_at(left, top)
+    tiles.push(TileInfo { form: stored.form(), bytes: stored.bytes() })
+  })
+
+  TileMap { columns: @width.ceil_div(tile_side), rows: @height.ceil_div(tile_side), tiles }
+}
+
 // Returns the colors of a pixel's samples, in the order of the standard 8x pattern.
 pub fn Target.samples_at(self, x: Int, y: Int) -> [Color; samples_per_pixel] {
   require 0 <= x < @width, 0 <= y < @height
 
   @tile_at(x, y).unpack(@background)[y % tile_side * tile_side + x % tile_side]
 }
+
+fn Target.area(self) -> Rect { Rect { left: 0, top: 0, right: @width, bottom: @height } }
 
 fn Target.tile_at(self, x: Size, y: Size) -> read Tile { @bins[@bin_number(x, y)].tile_at(x, y) }
 

@@ -23,6 +23,8 @@ fn Pair.draw(edit self, triangles: [Triangle]) {
 }
 
 fn Pair.expect_same(self) {
+  expect @target.tile_map().tiles == @plain.smallest_forms()
+
   picture = @target.resolve()
   for y in 0..@target.height {
     for x in 0..@target.width {

@@ -1,7 +1,7 @@
 // A slow target that stores every sample separately. It shares no code or constant with the
 // package, and works out each depth exactly, as a weighted mean of the corners'.
 
-import multisample { Triangle, Vertex }
+import multisample { TileInfo, Triangle, Vertex }
 
 // Direct3D's standard 8x pattern, in 16ths of a pixel from the pixel's center.
 const pattern = [(1, -3), (-1, 3), (5, 1), (-3, -5), (-5, 5), (-7, -1), (3, 7), (7, -7)]
@@ -9,11 +9,11 @@ const pattern = [(1, -3), (-1, 3), (5, 1), (-3, -5), (-5, 5), (-7, -1), (3, 7), 
 type Sample { color: u32, depth: Int? = none }
 type Corner { x: Int, y: Int, z: Int = 0 }
 
-pub type PlainTarget { width: Int, height: Int, samples: List<Sample> }
+pub type PlainTarget { width: Int, height: Int, background: u32, samples: List<Sample> }
 
 pub fn PlainTarget.new(width: Int, height: Int, background: u32) -> PlainTarget {
   samples = List.filled(width * height * 8, Sample { color: background })
-  PlainTarget { width, height, samples }
+  PlainTarget { width, height, background, samples }
 }
 
 pub fn PlainTarget.draw(edit self, triangles: [Triangle]) {
@@ -84,4 +84,26 @@ pub fn PlainTarget.average_at(self, x: Int, y: Int) -> u32 {
   u32([1, 0x100, 0x1_0000, 0x100_0000].sum(place => {
     (colors.sum(color => Int(color) / place % 256) + 4) / 8 * place
   }))
+}
+
+// Lists the pixels of each tile.
+fn PlainTarget.tiles(self) -> List<List<(Int, Int)>> {
+  pixels = List.filled_by(@width * @height, i => (i % @width, i / @width))
+  pixels.group_by(((x, y)) => (x / 4, y / 4)).values()
+}
+
+pub fn PlainTarget.smallest_forms(self) -> List<TileInfo> {
+  @tiles().map(pixels => @smallest_form(pixels))
+}
+
+// This follows the table of forms in README.md.
+fn PlainTarget.smallest_form(self, pixels: [(Int, Int)]) -> TileInfo {
+  lists = pixels.map(((x, y)) => Set.of(@samples_at(x, y)).keys())
+  colors = Set.of(lists.flatten()).keys()
+  if colors == [@background] { return TileInfo { form: :cleared, bytes: 0 } }
+  if colors.size == 1 { return TileInfo { form: :single_color, bytes: 4 } }
+  if lists.any(list => list.size > 4) { return TileInfo { form: :expanded, bytes: 512 } }
+
+  overhang = 16 - pixels.size
+  TileInfo { form: :indexed, bytes: 32 + 4 * (lists.sum(list => list.size) + overhang) }
 }

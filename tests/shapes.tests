@@ -19,3 +19,8 @@ pub fn rectangle(from: (F64, F64), to: (F64, F64), z: F64, color: Color) -> List
 pub fn backdrop(z: F64, color: Color) -> List<Triangle> {
   rectangle((-32_768.0, -32_768.0), (32_768.0, 32_768.0), z, color)
 }
+
+// Covers one sample of the first pixel. Each number from 0 to 7 has its own sample and color.
+pub fn sliver(number: Int) -> List<Triangle> {
+  rectangle((F64(number) / 8.0, 0.0), (F64(number + 1) / 8.0, 1.0), 0.25, u32(number))
+}
