@@ -9,12 +9,15 @@ import ./src/outline { max_coordinate }
 import ./src/picture
 import ./src/tile { Tile }
 import ./src/tile_map
+import ./src/traffic
 import ./src/triangle { Prepared, check_vertices, prepare }
 
 pub type Color = grid.Color
 pub type Vertex = triangle.Vertex
 pub type Triangle = triangle.Triangle
 pub type BadVertex = triangle.BadVertex
+pub type Traffic = traffic.Traffic
+pub type Transfer = traffic.Transfer
 pub type Picture = picture.Picture
 pub type Form = tile.Form
 pub type TileInfo = tile_map.TileInfo
@@ -56,14 +59,19 @@ pub fn Target.clear(edit self, background: Color) {
 
 // Draws the triangles in order, each in its own color. A sample takes a triangle's color if the
 // triangle covers it and is strictly nearer than what's there.
-pub fn Target.draw(edit self, triangles: [Triangle]) fails BadVertex {
+//
+// Returns the bytes that moved. Each tile is loaded at most once and stored at most once.
+pub fn Target.draw(edit self, triangles: [Triangle]) -> Traffic fails BadVertex {
   claim if fails { identical(self, old self) }
 
   check_vertices(triangles)
   prepared = triangles.map(prepare)
+  var total = Traffic {}
   for number, queue in @sort_into_bins(prepared) {
-    @bins[number].draw(prepared, queue, @background, (at, _, _) => triangles[at].color)
+    total.add(@bins[number].draw(prepared, queue, @background, (at, _, _) => triangles[at].color))
   }
+
+  total
 }
 
 // Lists the triangles that may reach each bin, in the order they're to be drawn.

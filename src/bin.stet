@@ -3,10 +3,12 @@
 
 import ./depth { cleared_depths }
 import ./grid {
-  Color, Mask, Rect, TileSamples, all_samples, no_samples, select, splat, tile_pixels, tile_side,
+  Color, Mask, Rect, TileSamples, all_samples, full_tile_bytes, no_samples, select, splat,
+  tile_pixels, tile_side,
 }
 import ./picture { average }
 import ./tile { Tile }
+import ./traffic { Traffic }
 import ./triangle { Prepared }
 
 const tiles_across = 8
@@ -19,6 +21,8 @@ pub type Bin {
 
   // This is empty until a draw reaches the bin.
   slots: List<Slot> = [],
+
+  // The depths of each tile that's been drawn on, in the order they were first needed.
   depths: List<TileSamples> = [],
 }
 
@@ -28,7 +32,11 @@ type Slot { colors: Tile = :cleared, depths_at: u8? = none }
 const cleared_tile: Tile = :cleared
 
 // What one draw has painted in a tile so far. Only the samples in `mask` mean anything.
-type Paint { mask: Mask = no_samples, samples: TileSamples = [splat(0); tile_pixels] }
+type Paint {
+  mask: Mask = no_samples,
+  samples: TileSamples = [splat(0); tile_pixels],
+  has_tested_depths: Bool = false,
+}
 
 pub fn Bin.new(area: Rect) -> Bin { Bin { area } }
 
@@ -53,8 +61,9 @@ pub simd fn Bin.draw(
   queue: [Size],
   background: Color,
   shade: pure fn(Int, Int, Int) -> Color,
-) {
+) -> Traffic {
   @slots.grow_to(tiles_per_bin, Slot {})
+  tiles_drawn_before = @depths.size
   var paints = [Paint {}; tiles_per_bin]
 
   for number in queue {
@@ -68,6 +77,7 @@ pub simd fn Bin.draw(
       nearer = plane.test_and_store(left, top, covered, edit @depths[depths_at])
 
       edit paint = paints[at]
+      paint.has_tested_depths = true
       paint.mask = paint.mask.union(nearer)
       nearer.each_pixel((pixel, samples) => {
         color = shade(number, left + pixel % tile_side, top + pixel / tile_side)
@@ -76,11 +86,16 @@ pub simd fn Bin.draw(
     })
   }
 
+  var traffic = Traffic {}
   area = @area
   area.each_tile((left, top) => {
-    edit paint = paints[tile_number(left, top)]
-    if not paint.mask.is_empty() { @store(left, top, edit paint, background) }
+    at = tile_number(left, top)
+    if not paints[at].has_tested_depths { return }
+    was_drawn_on = @slots[at].depths_at is some(position) and position < tiles_drawn_before
+    traffic.add(@finish_tile(left, top, edit paints[at], was_drawn_on, background))
   })
+
+  traffic
 }
 
 // Gives the tile room for its depths if it has none yet, and returns their position.
@@ -91,11 +106,24 @@ inline fn Bin.open_depths(edit self, at: Int) -> Int {
   @depths.size - 1
 }
 
-// Lays the paint over the tile's old colors, and packs the result.
-inline fn Bin.store(edit self, left: Int, top: Int, edit paint: Paint, background: Color) {
+// Lays the paint over the tile's old colors, packs the result, and returns the tile's traffic.
+inline fn Bin.finish_tile(
+  edit self,
+  left: Int,
+  top: Int,
+  edit paint: Paint,
+  was_drawn_on: Bool,
+  background: Color,
+) -> Traffic {
+  var traffic = Traffic {}
+  if was_drawn_on { traffic.depth.read = full_tile_bytes }
+  if paint.mask.is_empty() { return traffic }
+
   visible = @visible_samples(left, top)
   edit colors = @slots[tile_number(left, top)].colors
   if paint.mask != visible {
+    traffic.color.read = colors.bytes()
+    if was_drawn_on { traffic.uncompressed_color.read = full_tile_bytes }
     colors.each_pixel(background, (pixel, stored) => {
       paint.samples[pixel] = select(paint.mask.of_pixel(pixel), paint.samples[pixel], stored)
     })
@@ -110,6 +138,10 @@ inline fn Bin.store(edit self, left: Int, top: Int, edit paint: Paint, backgroun
   }
 
   colors = Tile.pack(paint.samples, background)
+  traffic.color.written = colors.bytes()
+  traffic.uncompressed_color.written = full_tile_bytes
+  traffic.depth.written = full_tile_bytes
+  traffic
 }
 
 // The samples of a tile that are inside the target.

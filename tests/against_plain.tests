@@ -17,8 +17,7 @@ fn Pair.clear(edit self, background: u32) {
 }
 
 fn Pair.draw(edit self, triangles: [Triangle]) {
-  @target.draw(triangles)
-  @plain.draw(triangles)
+  expect @target.draw(triangles) == @plain.draw(triangles)
   @expect_same()
 }
 

@@ -3,7 +3,7 @@ import ./shapes { backdrop, black, blue, rectangle, red, white }
 
 test "an edge splits a pixel's samples" {
   var target = Target(40, 40, black)
-  target.draw(rectangle((0.0, 0.0), (33.5, 34.5), 0.5, red))
+  _ = target.draw(rectangle((0.0, 0.0), (33.5, 34.5), 0.5, red))
   expect target.samples_at(32, 33) == [red; 8]
   expect target.samples_at(33, 0) == [black, red, black, red, red, red, black, black]
   expect target.samples_at(0, 34) == [red, black, black, red, black, red, black, red]
@@ -14,23 +14,23 @@ test "the nearer triangle wins, and the earlier one wins a tie" {
   (second_z, winner) = each((0.25, blue), (0.5, red), (0.75, red))
   triangles = backdrop(0.5, red) + backdrop(second_z, blue)
   var target = Target(4, 4, black)
-  for batch in triangles.chunks(each(1, 4)) { target.draw(batch) }
+  for batch in triangles.chunks(each(1, 4)) { _ = target.draw(batch) }
   expect target.samples_at(1, 1) == [winner; 8]
 }
 
 test "triangles that cross inside a pixel share it" {
   var target = Target(4, 4, black)
   corners = [Vertex(0.0, -9.0, 0.0), Vertex(0.0, 9.0, 0.0), Vertex(3.0, 0.0, 1.0)]
-  target.draw(backdrop(0.5, blue) + [Triangle { corners, color: red }])
+  _ = target.draw(backdrop(0.5, blue) + [Triangle { corners, color: red }])
   expect target.samples_at(1, 0) == [blue, red, blue, red, red, red, blue, blue]
 }
 
 test "a clear forgets colors and depths" {
   var target = Target(4, 4, black)
-  target.draw(backdrop(0.0, red))
+  _ = target.draw(backdrop(0.0, red))
   target.clear(white)
   expect target.samples_at(3, 3) == [white; 8]
-  target.draw(backdrop(1.0, blue))
+  _ = target.draw(backdrop(1.0, blue))
   expect target.samples_at(3, 3) == [blue; 8]
 }
 
@@ -43,7 +43,7 @@ test "a draw with a bad vertex draws none of its triangles" {
 
 test "the picture blends an edge with what's behind it" {
   var target = Target(3, 2, black)
-  target.draw(rectangle((0.0, 0.0), (1.5, 1.125), 0.5, white))
+  _ = target.draw(rectangle((0.0, 0.0), (1.5, 1.125), 0.5, white))
   picture = target.resolve()
   expect picture.pixels == [white, 0x808080ff, black, 0x202020ff, black, black]
   expect picture.at(0, 1) == 0x202020ff

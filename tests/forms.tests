@@ -2,7 +2,7 @@ import multisample { Form, Target, TileInfo, Triangle }
 import ./shapes { backdrop, black, blue, rectangle, red, sliver }
 
 fn form_after(edit target: Target, triangles: [Triangle]) -> Form {
-  target.draw(triangles)
+  _ = target.draw(triangles)
   target.tile_map().at(0, 0).form
 }
 
@@ -20,7 +20,7 @@ test "a tile grows as edges crowd it, and shrinks as they're covered" {
 
 test "a fifth color that hides one of the four doesn't expand the tile" {
   var target = Target(4, 4, black)
-  target.draw(sliver(0) + sliver(1) + sliver(2))
+  _ = target.draw(sliver(0) + sliver(1) + sliver(2))
   expect form_after(edit target, rectangle((0.0, 0.0), (0.125, 1.0), 0.0, red)) == :indexed
 }
 
@@ -32,8 +32,8 @@ test "an edge beyond the target's border doesn't affect a tile that overhangs it
 
 test "the map shows where the edges are" {
   var target = Target(18, 12, black)
-  target.draw(rectangle((0.0, 0.0), (13.5, 8.0), 0.5, red))
-  for number in 0..8 { target.draw(sliver(number)) }
+  _ = target.draw(rectangle((0.0, 0.0), (13.5, 8.0), 0.5, red))
+  for number in 0..8 { _ = target.draw(sliver(number)) }
 
   map = target.tile_map()
   expect "{map}" == "#oo+.\nooo+.\n....."

@@ -1,12 +1,13 @@
 // A slow target that stores every sample separately. It shares no code or constant with the
 // package, and works out each depth exactly, as a weighted mean of the corners'.
 
-import multisample { TileInfo, Triangle, Vertex }
+import multisample { TileInfo, Traffic, Triangle, Vertex }
 
 // Direct3D's standard 8x pattern, in 16ths of a pixel from the pixel's center.
 const pattern = [(1, -3), (-1, 3), (5, 1), (-3, -5), (-5, 5), (-7, -1), (3, 7), (7, -7)]
 
-type Sample { color: u32, depth: Int? = none }
+// The two flags are about the latest draw.
+type Sample { color: u32, depth: Int? = none, is_covered: Bool = false, is_painted: Bool = false }
 type Corner { x: Int, y: Int, z: Int = 0 }
 
 pub type PlainTarget { width: Int, height: Int, background: u32, samples: List<Sample> }
@@ -16,7 +17,10 @@ pub fn PlainTarget.new(width: Int, height: Int, background: u32) -> PlainTarget 
   PlainTarget { width, height, background, samples }
 }
 
-pub fn PlainTarget.draw(edit self, triangles: [Triangle]) {
+pub fn PlainTarget.draw(edit self, triangles: [Triangle]) -> Traffic {
+  for edit sample in @samples { (sample.is_covered, sample.is_painted) = (false, false) }
+  before = copy self
+
   for triangle in triangles {
     corners = triangle.corners.map(snapped)
     columns = pixels_near(corners.map(corner => corner.x), @width)
@@ -26,12 +30,40 @@ pub fn PlainTarget.draw(edit self, triangles: [Triangle]) {
           at = Corner { x: x * 256 + 128 + dx * 16, y: y * 256 + 128 + dy * 16 }
           depth = depth_at(corners, at) else continue
           edit sample = @samples[(y * @width + x) * 8 + k]
+          sample.is_covered = true
           if sample.depth is some(stored) and stored <= depth { continue }
-          sample = Sample { color: triangle.color, depth }
+          sample = Sample { color: triangle.color, depth, is_covered: true, is_painted: true }
         }
       }
     }
   }
+
+  @traffic_since(before)
+}
+
+// This follows the rules for counting bytes in README.md.
+fn PlainTarget.traffic_since(self, before: PlainTarget) -> Traffic {
+  var traffic = Traffic {}
+  for pixels in @tiles() {
+    samples = @samples_in(pixels)
+    old_size = if before.samples_in(pixels).any(each => each.depth is not none) { 512 } else { 0 }
+    if samples.any(each => each.is_covered) { traffic.depth.read += old_size }
+    if not samples.any(each => each.is_painted) { continue }
+
+    traffic.depth.written += 512
+    traffic.color.written += @smallest_form(pixels).bytes
+    traffic.uncompressed_color.written += 512
+    if not samples.all(each => each.is_painted) {
+      traffic.color.read += before.smallest_form(pixels).bytes
+      traffic.uncompressed_color.read += old_size
+    }
+  }
+
+  traffic
+}
+
+fn PlainTarget.samples_in(self, pixels: [(Int, Int)]) -> List<Sample> {
+  pixels.flat_map(((x, y)) => @samples.chunk(y * @width + x, 8).list())
 }
 
 fn snapped(vertex: Vertex) -> Corner {
@@ -76,7 +108,7 @@ fn depth_at(corners: [Corner], at: Corner) -> Int? {
 }
 
 pub fn PlainTarget.samples_at(self, x: Int, y: Int) -> List<u32> {
-  @samples.chunk(y * @width + x, 8).map(sample => sample.color)
+  @samples_in([(x, y)]).map(sample => sample.color)
 }
 
 pub fn PlainTarget.average_at(self, x: Int, y: Int) -> u32 {

@@ -1,0 +1,52 @@
+import multisample { Target, Traffic, Transfer }
+import ./shapes { backdrop, black, blue, rectangle, red, sliver }
+
+fn moved(read: Int, written: Int) -> Transfer { Transfer { read, written } }
+
+fn red_tile() -> Target {
+  var target = Target(4, 4, black)
+  _ = target.draw(backdrop(0.5, red))
+  target
+}
+
+test "a cleared tile costs nothing to read" {
+  var target = red_tile()
+  target.clear(black)
+  expect target.draw(sliver(0))
+    == Traffic { color: moved(0, 100), depth: moved(0, 512), uncompressed_color: moved(0, 512) }
+}
+
+test "a draw that covers no sample moves nothing" {
+  var target = red_tile()
+  expect target.draw([]) == Traffic {}
+  expect target.draw(rectangle((4.0, 0.0), (9.0, 9.0), 0.0, blue)) == Traffic {}
+  expect target.draw(rectangle((0.0, 0.0), (0.05, 4.0), 0.0, blue)) == Traffic {}
+}
+
+test "a hidden draw only reads depths" {
+  var target = red_tile()
+  expect target.draw(backdrop(0.75, blue)) == Traffic { depth: moved(512, 0) }
+}
+
+test "a draw that paints a whole tile doesn't read its colors" {
+  var target = red_tile()
+  expect target.draw(backdrop(0.25, blue))
+    == Traffic { color: moved(0, 4), depth: moved(512, 512), uncompressed_color: moved(0, 512) }
+}
+
+test "each draw reads a tile in its old form and writes it in its new one" {
+  var target = red_tile(), frame = Traffic {}
+  for number, expected in [moved(4, 100), moved(100, 104), moved(104, 108), moved(108, 512)] {
+    traffic = target.draw(sliver(number))
+    expect traffic.color == expected
+    frame.add(traffic)
+  }
+
+  expect frame.total() == 316 + 824 + 4 * 1024
+  expect frame.uncompressed_color.total() == 4 * 1024
+}
+
+test "the triangles of one draw share a tile's load and store" {
+  var target = red_tile()
+  expect target.draw(sliver(0) + sliver(1) + sliver(2) + sliver(3)).color == moved(4, 512)
+}
