@@ -15,6 +15,7 @@ import ./src/triangle { Prepared, check_vertices, prepare }
 pub type Color = grid.Color
 pub type Vertex = triangle.Vertex
 pub type Triangle = triangle.Triangle
+pub type Fragment = triangle.Fragment
 pub type BadVertex = triangle.BadVertex
 pub type Traffic = traffic.Traffic
 pub type Transfer = traffic.Transfer
@@ -64,11 +65,23 @@ pub fn Target.clear(edit self, background: Color) {
 pub fn Target.draw(edit self, triangles: [Triangle]) -> Traffic fails BadVertex {
   claim if fails { identical(self, old self) }
 
+  @draw_shaded(triangles, fragment => triangles[fragment.triangle].color)
+}
+
+// Like `draw`, but `shade` chooses the colors. It's called once for each pixel in which a triangle
+// wins a sample, and all the samples that it won there get that color.
+pub fn Target.draw_shaded(
+  edit self,
+  triangles: [Triangle],
+  shade: pure fn(Fragment) -> Color,
+) -> Traffic fails BadVertex {
+  claim if fails { identical(self, old self) }
+
   check_vertices(triangles)
   prepared = triangles.map(prepare)
   var total = Traffic {}
   for number, queue in @sort_into_bins(prepared) {
-    total.add(@bins[number].draw(prepared, queue, @background, (at, _, _) => triangles[at].color))
+    total.add(@bins[number].draw(prepared, queue, @background, shade))
   }
 
   total

@@ -9,7 +9,7 @@ import ./grid {
 import ./picture { average }
 import ./tile { Tile }
 import ./traffic { Traffic }
-import ./triangle { Prepared }
+import ./triangle { Fragment, Prepared }
 
 const tiles_across = 8
 const tiles_per_bin = tiles_across * tiles_across
@@ -54,13 +54,13 @@ inline fn tile_number(x: Size, y: Size) -> Int {
   y % bin_side / tile_side * tiles_across + x % bin_side / tile_side
 }
 
-// Draws the triangles whose numbers are in `queue`. `shade` takes such a number, and a pixel.
+// Draws the triangles whose numbers are in `queue`.
 pub simd fn Bin.draw(
   edit self,
   triangles: [Prepared?],
   queue: [Size],
   background: Color,
-  shade: pure fn(Int, Int, Int) -> Color,
+  shade: pure fn(Fragment) -> Color,
 ) -> Traffic {
   @slots.grow_to(tiles_per_bin, Slot {})
   tiles_drawn_before = @depths.size
@@ -80,7 +80,8 @@ pub simd fn Bin.draw(
       paint.has_tested_depths = true
       paint.mask = paint.mask.union(nearer)
       nearer.each_pixel((pixel, samples) => {
-        color = shade(number, left + pixel % tile_side, top + pixel / tile_side)
+        (x, y) = (left + pixel % tile_side, top + pixel / tile_side)
+        color = shade(Fragment { triangle: number, x, y })
         paint.samples[pixel] = select(samples, splat(color), paint.samples[pixel])
       })
     })

@@ -13,6 +13,9 @@ pub fn Vertex.new(x: F64, y: F64, z: F64) -> Vertex { Vertex { x, y, z } }
 // The corners may run either way around.
 pub data Triangle { corners: [Vertex; 3], color: Color }
 
+// A pixel to be shaded. `triangle` is the triangle's position in its draw.
+pub data Fragment { triangle: Int, x: Int, y: Int }
+
 // A vertex that's out of range or isn't a number. Both positions count from 0.
 pub data BadVertex { triangle: Int, corner: Int }
 

@@ -48,3 +48,21 @@ test "the picture blends an edge with what's behind it" {
   expect picture.pixels == [white, 0x808080ff, black, 0x202020ff, black, black]
   expect picture.at(0, 1) == 0x202020ff
 }
+
+test "a shader colors the samples that its triangle wins in each pixel" {
+  var target = Target(40, 36, black)
+  triangles = rectangle((0.0, 0.0), (37.5, 35.5), 0.5, red)
+  _ = target.draw(rectangle((2.5, 2.5), (9.5, 9.5), 0.25, blue))
+  var flat = copy target
+  _ = flat.draw([Triangle { ..triangles[0], color: 0 }, Triangle { ..triangles[1], color: 1 }])
+  _ = target.draw_shaded(triangles, at => u32((at.x << 16) | (at.y << 8) | at.triangle))
+
+  for y in 0..36 {
+    for x in 0..40 {
+      position = u32((x << 16) | (y << 8))
+      expected =
+        flat.samples_at(x, y).map(color => if color <= 1 { position | color } else { color })
+      expect target.samples_at(x, y) == expected
+    }
+  }
+}
