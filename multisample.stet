@@ -65,7 +65,7 @@ pub fn Target.clear(edit self, background: Color) {
 pub fn Target.draw(edit self, triangles: [Triangle]) -> Traffic fails BadVertex {
   claim if fails { identical(self, old self) }
 
-  @draw_shaded(triangles, fragment => triangles[fragment.triangle].color)
+  @draw_shaded(triangles, fragment => fragment.color)
 }
 
 // Like `draw`, but `shade` chooses the colors. It's called once for each pixel in which a triangle

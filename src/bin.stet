@@ -6,6 +6,7 @@ import ./grid {
   Color, Mask, Rect, TileSamples, all_samples, full_tile_bytes, no_samples, select, splat,
   tile_pixels, tile_side,
 }
+import ./outline { PixelCoordinate }
 import ./picture { average }
 import ./tile { Tile }
 import ./traffic { Traffic }
@@ -15,9 +16,12 @@ const tiles_across = 8
 const tiles_per_bin = tiles_across * tiles_across
 pub const bin_side = tiles_across * tile_side
 
+// A bin's triangles are scattered through the draw's list, so they're fetched this far ahead.
+const prefetch_distance = 4
+
 pub type Bin {
   // The target's pixels that are in this bin. It's cut short at the target's right and bottom.
-  pub readonly area: Rect,
+  area: Rect,
 
   // This is empty until a draw reaches the bin.
   slots: List<Slot> = [],
@@ -31,11 +35,16 @@ type Slot { colors: Tile = :cleared, depths_at: u8? = none }
 
 const cleared_tile: Tile = :cleared
 
-// What one draw has painted in a tile so far. Only the samples in `mask` mean anything.
-type Paint {
-  mask: Mask = no_samples,
+// A tile in which the current draw has covered a sample.
+type OpenTile {
+  left: PixelCoordinate,
+  top: PixelCoordinate,
+  depths_at: u8,
+  was_drawn_on: Bool,
+
+  // The draw's new colors. Only the samples in `painted` mean anything.
+  painted: Mask = no_samples,
   samples: TileSamples = [splat(0); tile_pixels],
-  has_tested_depths: Bool = false,
 }
 
 pub fn Bin.new(area: Rect) -> Bin { Bin { area } }
@@ -63,82 +72,85 @@ pub simd fn Bin.draw(
   shade: pure fn(Fragment) -> Color,
 ) -> Traffic {
   @slots.grow_to(tiles_per_bin, Slot {})
-  tiles_drawn_before = @depths.size
-  var paints = [Paint {}; tiles_per_bin]
+  var open_tiles = List<OpenTile>(), open_at: [u8?; tiles_per_bin] = [none; tiles_per_bin]
+  open_tiles.reserve(tiles_per_bin)
 
-  for number in queue {
-    Prepared { outline, plane } = triangles[number] else panic("an empty triangle was queued")
+  for position, number in queue {
+    // A triangle straddles cache lines, and the start of the next one is in the last of them.
+    if queue.get(position + prefetch_distance) is some(later) {
+      triangles.prefetch(later)
+      triangles.prefetch(later + 1)
+    }
+
+    Prepared { outline, plane, color } = triangles[number] else panic("queued an empty triangle")
+    if outline.misses(@area) { continue }
+
     outline.bounds.intersection(@area).each_tile((left, top) => {
       covered = outline.coverage(left, top).intersection(@visible_samples(left, top))
       if covered.is_empty() { return }
 
-      at = tile_number(left, top)
-      depths_at = @open_depths(at)
-      nearer = plane.test_and_store(left, top, covered, edit @depths[depths_at])
+      at = open_at[tile_number(left, top)] else u8(open_tiles.size)
+      if at == open_tiles.size {
+        open_at[tile_number(left, top)] = at
+        open_tiles.push(@open(left, top))
+      }
 
-      edit paint = paints[at]
-      paint.has_tested_depths = true
-      paint.mask = paint.mask.union(nearer)
-      nearer.each_pixel((pixel, samples) => {
-        (x, y) = (left + pixel % tile_side, top + pixel / tile_side)
-        color = shade(Fragment { triangle: number, x, y })
-        paint.samples[pixel] = select(samples, splat(color), paint.samples[pixel])
-      })
+      edit open = open_tiles[at]
+      nearer = plane.test_and_store(left, top, covered, edit @depths[open.depths_at])
+      open.paint(nearer, (x, y) => shade(Fragment { triangle: number, color, x, y }))
     })
   }
 
   var traffic = Traffic {}
-  area = @area
-  area.each_tile((left, top) => {
-    at = tile_number(left, top)
-    if not paints[at].has_tested_depths { return }
-    was_drawn_on = @slots[at].depths_at is some(position) and position < tiles_drawn_before
-    traffic.add(@finish_tile(left, top, edit paints[at], was_drawn_on, background))
-  })
-
+  for edit open in open_tiles { traffic.add(@close(edit open, background)) }
   traffic
 }
 
-// Gives the tile room for its depths if it has none yet, and returns their position.
-inline fn Bin.open_depths(edit self, at: Int) -> Int {
-  if @slots[at].depths_at is some(position) { return position }
-  @slots[at].depths_at = u8(@depths.size)
-  @depths.push(cleared_depths)
-  @depths.size - 1
+inline fn Bin.open(edit self, left: PixelCoordinate, top: PixelCoordinate) -> OpenTile {
+  edit slot = @slots[tile_number(left, top)]
+  was_drawn_on = slot.depths_at is not none
+  depths_at = slot.depths_at else u8(@depths.size)
+  if not was_drawn_on {
+    slot.depths_at = depths_at
+    @depths.push(cleared_depths)
+  }
+
+  OpenTile { left, top, depths_at, was_drawn_on }
 }
 
-// Lays the paint over the tile's old colors, packs the result, and returns the tile's traffic.
-inline fn Bin.finish_tile(
-  edit self,
-  left: Int,
-  top: Int,
-  edit paint: Paint,
-  was_drawn_on: Bool,
-  background: Color,
-) -> Traffic {
-  var traffic = Traffic {}
-  if was_drawn_on { traffic.depth.read = full_tile_bytes }
-  if paint.mask.is_empty() { return traffic }
+inline fn OpenTile.paint(edit self, mask: Mask, color_at: fn(Int, Int) -> Color) {
+  @painted = @painted.union(mask)
+  mask.each_pixel((pixel, samples) => {
+    color = color_at(@left + pixel % tile_side, @top + pixel / tile_side)
+    @samples[pixel] = select(samples, splat(color), @samples[pixel])
+  })
+}
 
-  visible = @visible_samples(left, top)
-  edit colors = @slots[tile_number(left, top)].colors
-  if paint.mask != visible {
+// Lays the new colors over the old ones, packs the result, and returns the tile's traffic.
+inline fn Bin.close(edit self, edit open: OpenTile, background: Color) -> Traffic {
+  var traffic = Traffic {}
+  if open.was_drawn_on { traffic.depth.read = full_tile_bytes }
+  if open.painted.is_empty() { return traffic }
+
+  visible = @visible_samples(open.left, open.top)
+  edit colors = @slots[tile_number(open.left, open.top)].colors
+  if open.painted != visible {
     traffic.color.read = colors.bytes()
-    if was_drawn_on { traffic.uncompressed_color.read = full_tile_bytes }
+    if open.was_drawn_on { traffic.uncompressed_color.read = full_tile_bytes }
     colors.each_pixel(background, (pixel, stored) => {
-      paint.samples[pixel] = select(paint.mask.of_pixel(pixel), paint.samples[pixel], stored)
+      open.samples[pixel] = select(open.painted.of_pixel(pixel), open.samples[pixel], stored)
     })
   }
 
   // Pixels past the target's border copy a real sample, so that they never force a larger form.
   if visible != all_samples {
-    padding = splat(paint.samples[0][0])
+    padding = splat(open.samples[0][0])
     for pixel in 0..tile_pixels {
-      if visible.of_pixel(pixel) == 0 { paint.samples[pixel] = padding }
+      if visible.of_pixel(pixel) == 0 { open.samples[pixel] = padding }
     }
   }
 
-  colors = Tile.pack(paint.samples, background)
+  colors = Tile.pack(open.samples, background)
   traffic.color.written = colors.bytes()
   traffic.uncompressed_color.written = full_tile_bytes
   traffic.depth.written = full_tile_bytes

@@ -72,6 +72,12 @@ pub inline fn Mask.intersection(self, other: Mask) -> Mask {
 
 // Visits each pixel that has a sample in the set, with its number and those samples.
 pub inline fn Mask.each_pixel(self, visit: fn(Int, u8)) {
+  // Most of a large triangle's tiles are full, and their masks then fold away.
+  if (@halves[0] & @halves[1]) == u64.max_value() {
+    for pixel in 0..tile_pixels { visit(pixel, 0xff) }
+    return
+  }
+
   for half in 0..2 {
     var rest = @halves[half]
     while rest != 0 {
@@ -79,7 +85,7 @@ pub inline fn Mask.each_pixel(self, visit: fn(Int, u8)) {
 
       shift = rest.trailing_zeros() & 56
       visit(8 * half + (shift >> 3), u8.wrap(rest >> shift))
-      rest &= ~(u64(0xff) << shift)
+      rest &= (rest - 1) & ~(u64(0xff) << shift)
     }
   }
 }

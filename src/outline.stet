@@ -67,6 +67,16 @@ spec fn Outline.covers(self, x: Int, y: Int) -> Bool {
   @edges[0].includes(x, y) and @edges[1].includes(x, y) and @edges[2].includes(x, y)
 }
 
+// A quick test of whether all of `area` is outside one edge. A long, thin triangle misses most of
+// its bounds.
+pub inline fn Outline.misses(self, area: Rect) -> Bool {
+  @edges.any(edge => {
+    x = if edge.per_x > 0 { area.right } else { area.left }
+    y = if edge.per_y > 0 { area.bottom } else { area.top }
+    edge.at(x * steps_per_pixel, y * steps_per_pixel) < 0
+  })
+}
+
 // Returns the samples that the triangle covers in the tile that starts at this pixel.
 pub simd fn Outline.coverage(self, left: PixelCoordinate, top: PixelCoordinate) -> Mask {
   tested claim every pixel in 0..tile_pixels {

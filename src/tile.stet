@@ -84,12 +84,13 @@ pub inline fn Tile.each_pixel(self, background: Color, visit: fn(Int, PixelSampl
   }
 }
 
+// List sizes are hard to predict, so this doesn't branch on them. It loads the last color in place
+// of any that the list lacks, and no index selects those.
 inline fn Indices.look_up(self, list: [Color]) -> PixelSamples {
-  var samples = splat(list[0])
-  if list.size > 1 { samples = select(@low, splat(list[1]), samples) }
-  if list.size > 2 { samples = select(@high, splat(list[2]), samples) }
-  if list.size > 3 { samples = select(@low & @high, splat(list[3]), samples) }
-  samples
+  last = list.size - 1
+  lower = select(@low, splat(list[min(1, last)]), splat(list[0]))
+  upper = select(@low, splat(list[last]), splat(list[min(2, last)]))
+  select(@high, upper, lower)
 }
 
 pub fn Tile.unpack(self, background: Color) -> TileSamples {

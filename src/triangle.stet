@@ -13,8 +13,8 @@ pub fn Vertex.new(x: F64, y: F64, z: F64) -> Vertex { Vertex { x, y, z } }
 // The corners may run either way around.
 pub data Triangle { corners: [Vertex; 3], color: Color }
 
-// A pixel to be shaded. `triangle` is the triangle's position in its draw.
-pub data Fragment { triangle: Int, x: Int, y: Int }
+// A pixel to be shaded. `triangle` is the triangle's position in its draw, and `color` is its own.
+pub data Fragment { triangle: Int, color: Color, x: Int, y: Int }
 
 // A vertex that's out of range or isn't a number. Both positions count from 0.
 pub data BadVertex { triangle: Int, corner: Int }
@@ -40,7 +40,7 @@ pub fn check_vertices(triangles: [Triangle]) fails BadVertex {
 }
 
 // A triangle that's ready to be drawn.
-pub data Prepared { outline: Outline, plane: Plane }
+pub data Prepared { outline: Outline, plane: Plane, color: Color }
 
 // The vertices must have passed `check_vertices`. Returns none if the triangle has no area.
 pub fn prepare(triangle: Triangle) -> Prepared? {
@@ -49,6 +49,7 @@ pub fn prepare(triangle: Triangle) -> Prepared? {
   Prepared {
     outline: try Outline.new(points[0], points[1], points[2]),
     plane: Plane(points, [a.depth(), b.depth(), c.depth()]),
+    color: triangle.color,
   }
 }
 
