@@ -3,6 +3,7 @@
 
 pub module
 
+import parallel
 import ./src/bin { Bin, bin_side }
 import ./src/grid { Rect, samples_per_pixel }
 import ./src/outline { max_coordinate }
@@ -78,14 +79,39 @@ pub fn Target.draw_shaded(
   claim if fails { identical(self, old self) }
 
   check_vertices(triangles)
-  prepared = triangles.map(prepare)
+  prepared = if triangles.size < min_parallel_triangles {
+    triangles.map(prepare)
+  } else {
+    parallel.map(triangles, prepare)
+  }
+
+  // The bins move into their jobs and back, so that a small draw doesn't visit the whole target.
+  var jobs = List<Job>()
+  for number, queue in take @sort_into_bins(prepared) {
+    jobs.push(Job { number, queue, bin: @bins[number].move_out() })
+  }
+
+  jobs.parallel_chunks(jobs_per_batch, (_, edit batch) => {
+    for edit job in batch {
+      job.traffic = job.bin.draw(prepared, job.queue, @background, shade)
+    }
+  })
+
   var total = Traffic {}
-  for number, queue in @sort_into_bins(prepared) {
-    total.add(@bins[number].draw(prepared, queue, @background, shade))
+  for job in take jobs {
+    total.add(job.traffic)
+    @bins[job.number] = take job.bin
   }
 
   total
 }
+
+// Less work than this isn't worth waking another core for.
+const min_parallel_triangles = 1024
+const jobs_per_batch = 4
+
+// One bin's share of a draw.
+type Job { number: Int, bin: Bin, queue: List<Size>, traffic: Traffic = Traffic {} }
 
 // Lists the triangles that may reach each bin, in the order they're to be drawn.
 fn Target.sort_into_bins(self, triangles: [Prepared?]) -> Map<Int, List<Size>> {

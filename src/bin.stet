@@ -49,6 +49,9 @@ type OpenTile {
 
 pub fn Bin.new(area: Rect) -> Bin { Bin { area } }
 
+// Returns the bin without copying it, and leaves a cleared one in its place.
+pub fn Bin.move_out(edit self) -> Bin { replace(edit self, Bin(@area)) }
+
 pub fn Bin.clear(edit self) {
   @slots.clear()
   @depths.clear()

@@ -87,3 +87,15 @@ test "a target of several bins" (seed: u64) {
   (width, height) = (rng.between(32, 70), rng.between(32, 38))
   compare_scene(edit rng, width, height, 4, [3.0, 30.0, 90.0])
 }
+
+test "a draw of thousands of triangles" {
+  var rng = random.new(1), pair = Pair(70, 40, 0)
+  pair.draw(List.filled_by(2000, _ => any_triangle(edit rng, pair.target, [1.0, 2.0])))
+}
+
+test "the widest and the tallest targets" {
+  set_time_limit(120s)
+  (width, height) = each((32_768, 1), (1, 32_768))
+  var rng = random.new(1), pair = Pair(width, height, 0)
+  pair.draw(List.filled_by(12, _ => any_triangle(edit rng, pair.target, [300.0, 60_000.0])))
+}

@@ -1,0 +1,77 @@
+// Runs the built package at real sizes and on real threads, which the other tests don't use.
+
+import multisample { Form, Target, Triangle, Vertex }
+import random
+
+const width = 1920
+const height = 1080
+const cell = 6
+
+type Failed { rule: Text }
+
+fn check(holds: Bool, rule: Str) {
+  if not holds { fail Failed { rule } }
+}
+
+// A sloping mesh that covers the screen, with a different color for each triangle, and none of
+// them 0. Its corners are on the sample grid, so thousands of samples lie exactly on an edge.
+fn mesh() -> List<Triangle> {
+  var rng = random.new(1), triangles = List<Triangle>()
+  (columns, rows) = (width / cell + 3, height / cell + 3)
+  points = List.filled_by(columns * rows, i => {
+    x = F64((i % columns - 1) * cell) + F64(rng.between(-16, 16)) / 16.0
+    y = F64((i / columns - 1) * cell) + F64(rng.between(-16, 16)) / 16.0
+    Vertex(x, y, 0.125 + (x + y) / 4096.0)
+  })
+
+  for row in 0..rows - 1 {
+    for column in 0..columns - 1 {
+      at = row * columns + column
+      for side in [at + 1, at + columns] {
+        corners = [points[at], points[side], points[at + columns + 1]]
+        triangles.push(Triangle { corners, color: u32(triangles.size + 1) })
+      }
+    }
+  }
+
+  triangles
+}
+
+// The triangles are coplanar, so a sample that two of them claimed would go to whichever came
+// first, and the two orders would differ.
+fn check_mesh() {
+  triangles = mesh()
+  var together = Target(width, height, 0), backward = Target(width, height, 0)
+  traffic = together.draw(triangles)
+  for triangle in reverse triangles { _ = backward.draw([triangle]) }
+
+  for y in 0..height {
+    for x in 0..width {
+      samples = together.samples_at(x, y)
+      check(not samples.has(0), "a mesh has no cracks")
+      check(samples == backward.samples_at(x, y), "no sample is claimed twice")
+    }
+  }
+
+  check(together.resolve() == backward.resolve(), "the picture is the same however it's drawn")
+  check(together.tile_map() == backward.tile_map(), "the forms are the same however it's drawn")
+  check(traffic.color.written == together.tile_map().bytes(), "each tile's colors are counted")
+  check(traffic.depth.written == width * height * 8 * 4, "each sample's depth is counted")
+}
+
+fn check_largest_target() {
+  var target = Target(32_768, 32_768, 0)
+  corners = [
+    Vertex(0.0, 0.0, 0.0),
+    Vertex(32_768.0, 32_764.0, 1.0),
+    Vertex(32_764.0, 32_768.0, 1.0),
+  ]
+  _ = target.draw([Triangle { corners, color: 1 }])
+  check(target.samples_at(32_764, 32_764) == [1; 8], "a triangle reaches the far corner")
+  check(target.samples_at(32_767, 32_767) == [0; 8], "a triangle ends at its far edge")
+}
+
+fn main() {
+  check_mesh()
+  check_largest_target()
+}
