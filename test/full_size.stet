@@ -7,7 +7,7 @@ const width = 1920
 const height = 1080
 const cell = 6
 
-type Failed { rule: Text }
+data Failed { rule: Text }
 
 fn check(holds: Bool, rule: Str) {
   if not holds { fail Failed { rule } }
