@@ -12,3 +12,13 @@
 4. Each sample shows the nearest triangle that covers it.
 5. The bytes that a draw reports are those of the tiles that it loaded and stored.
 6. A draw that's refused changes nothing.
+
+## Other rules
+- x and y snap to the nearest 256th of a pixel, and z to the nearest 2^-24. Halves go up.
+- A sample's depth is rounded down to a multiple of 2^-24, though one that's within 2^-18 of a step below the next may get that one. Triangles whose snapped corners are coplanar always tie.
+- A triangle at z = 1 still shows on a cleared target.
+- Back faces are drawn. A triangle with no area draws nothing, and isn't an error.
+- Nothing is blended. Alpha is averaged like the other channels, with no gamma, and halves go up.
+- A tile that's drawn entirely in the background color is cleared, and keeps its depths.
+- Winning a sample counts as a write even if its color stays the same.
+- Where a tile overhangs the target, the pixels outside never affect its form. In an indexed tile, each costs one color.
