@@ -1,6 +1,6 @@
 // Draws random scenes on a Target and on a PlainTarget, and compares them after every draw.
 
-import multisample { Target, Triangle, Vertex }
+import multisample { Fragment, Target, Triangle, Vertex }
 import random { Rng }
 import ./plain { PlainTarget }
 
@@ -17,7 +17,27 @@ fn Pair.clear(edit self, background: u32) {
 }
 
 fn Pair.draw(edit self, triangles: [Triangle]) {
-  expect @target.draw(triangles) == @plain.draw(triangles)
+  expect @target.draw(triangles) == @plain.draw(triangles, fragment => fragment.color)
+  @expect_same()
+}
+
+// Between them, these use every field of a fragment, and can leave a tile in any form.
+type Shader = all_different | by_triangle | by_tile | checkered | background
+
+fn Shader.color(self, at: Fragment, background: u32) -> u32 {
+  match self {
+    :all_different => at.color ^ u32.wrap((at.triangle << 20) + (at.y << 10) + at.x)
+    :by_triangle => u32(at.triangle % 6)
+    :by_tile => u32((at.x / 4 + 2 * (at.y / 4)) % 3)
+    :checkered => if (at.x + at.y) % 2 == 0 { at.color } else { background }
+    :background => background
+  }
+}
+
+fn Pair.draw_shaded(edit self, triangles: [Triangle], shader: Shader) {
+  background = @target.background
+  expect @target.draw_shaded(triangles, at => shader.color(at, background))
+    == @plain.draw(triangles, at => shader.color(at, background))
   @expect_same()
 }
 
@@ -61,12 +81,19 @@ fn any_triangle(edit rng: Rng, target: Target, reaches: [F64]) -> Triangle {
 }
 
 // Each triangle's corners are within one of `reaches` of some pixel.
+// Every scene is drawn both flat and shaded.
 fn compare_scene(edit rng: Rng, width: Int, height: Int, largest_draw: Int, reaches: [F64]) {
+  is_shaded = each(false, true)
   var pair = Pair(width, height, any_color(edit rng))
   for _ in 0..6 {
     if rng.chance(0.1) { pair.clear(any_color(edit rng)) }
     count = rng.between(0, largest_draw)
-    pair.draw(List.filled_by(count, _ => any_triangle(edit rng, pair.target, reaches)))
+    triangles = List.filled_by(count, _ => any_triangle(edit rng, pair.target, reaches))
+    if is_shaded {
+      pair.draw_shaded(triangles, Shader.all[rng.below(Shader.all.size)])
+    } else {
+      pair.draw(triangles)
+    }
   }
 }
 
@@ -90,12 +117,14 @@ test "a target of several bins" (seed: u64) {
 
 test "a draw of thousands of triangles" {
   var rng = random.new(1), pair = Pair(70, 40, 0)
-  pair.draw(List.filled_by(2000, _ => any_triangle(edit rng, pair.target, [1.0, 2.0])))
+  triangles = List.filled_by(2000, _ => any_triangle(edit rng, pair.target, [1.0, 2.0]))
+  if each(false, true) { pair.draw_shaded(triangles, :all_different) } else { pair.draw(triangles) }
 }
 
 test "the widest and the tallest targets" {
   set_time_limit(120s)
   (width, height) = each((32_768, 1), (1, 32_768))
   var rng = random.new(1), pair = Pair(width, height, 0)
-  pair.draw(List.filled_by(12, _ => any_triangle(edit rng, pair.target, [300.0, 60_000.0])))
+  triangles = List.filled_by(12, _ => any_triangle(edit rng, pair.target, [300.0, 60_000.0]))
+  if each(false, true) { pair.draw_shaded(triangles, :all_different) } else { pair.draw(triangles) }
 }

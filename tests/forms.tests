@@ -30,6 +30,20 @@ test "an edge beyond the target's border doesn't affect a tile that overhangs it
   expect form_after(edit target, rectangle((0.0, 0.0), end, 0.5, red)) == :single_color
 }
 
+test "a shaded tile's form follows the shader's colors, and not the triangles'" {
+  var target = Target(16, 4, black)
+  slivers = sliver(0) + sliver(1) + sliver(2) + sliver(3)
+  _ = target.draw_shaded(backdrop(0.5, red) + slivers, at => match at.x / 4 {
+    0 => u32(at.triangle)
+    1 => u32(at.y)
+    2 => blue
+    else => black
+  })
+
+  expect "{target.tile_map()}" == "#+o."
+  expect target.tile_map().tiles.map(info => info.bytes) == [512, 96, 4, 0]
+}
+
 test "the map shows where the edges are" {
   var target = Target(18, 12, black)
   _ = target.draw(rectangle((0.0, 0.0), (13.5, 8.0), 0.5, red))

@@ -1,7 +1,7 @@
 // A slow target that stores every sample separately. It shares no code or constant with the
 // package, and works out each depth exactly, as a weighted mean of the corners'.
 
-import multisample { TileInfo, Traffic, Triangle, Vertex }
+import multisample { Fragment, TileInfo, Traffic, Triangle, Vertex }
 
 // Direct3D's standard 8x pattern, in 16ths of a pixel from the pixel's center.
 const pattern = [(1, -3), (-1, 3), (5, 1), (-3, -5), (-5, 5), (-7, -1), (3, 7), (7, -7)]
@@ -17,11 +17,11 @@ pub fn PlainTarget.new(width: Int, height: Int, background: u32) -> PlainTarget 
   PlainTarget { width, height, background, samples }
 }
 
-pub fn PlainTarget.draw(edit self, triangles: [Triangle]) -> Traffic {
+pub fn PlainTarget.draw(edit self, triangles: [Triangle], shade: fn(Fragment) -> u32) -> Traffic {
   for edit sample in @samples { (sample.is_covered, sample.is_painted) = (false, false) }
   before = copy self
 
-  for triangle in triangles {
+  for number, triangle in triangles {
     corners = triangle.corners.map(snapped)
     columns = pixels_near(corners.map(corner => corner.x), @width)
     for y in pixels_near(corners.map(corner => corner.y), @height) {
@@ -32,7 +32,8 @@ pub fn PlainTarget.draw(edit self, triangles: [Triangle]) -> Traffic {
           edit sample = @samples[(y * @width + x) * 8 + k]
           sample.is_covered = true
           if sample.depth is some(stored) and stored <= depth { continue }
-          sample = Sample { color: triangle.color, depth, is_covered: true, is_painted: true }
+          color = shade(Fragment { triangle: number, color: triangle.color, x, y })
+          sample = Sample { color, depth, is_covered: true, is_painted: true }
         }
       }
     }

@@ -50,3 +50,11 @@ test "the triangles of one draw share a tile's load and store" {
   var target = red_tile()
   expect target.draw(sliver(0) + sliver(1) + sliver(2) + sliver(3)).color == moved(4, 512)
 }
+
+test "a shaded draw pays for the colors that its shader returns" {
+  var target = red_tile()
+  expect target.draw_shaded(backdrop(0.4, red), at => u32(at.x)).color == moved(0, 96)
+  expect target.draw_shaded(sliver(0), _ => 0).color == moved(96, 96)
+  expect target.draw_shaded(sliver(1), _ => blue).color == moved(96, 100)
+  expect target.draw_shaded(backdrop(0.1, red), _ => black).color == moved(0, 0)
+}
