@@ -1,3 +1,4 @@
+import arrays
 import ./grid { all_samples }
 import ./outline { Outline }
 
@@ -27,6 +28,30 @@ test "coplanar triangles have the same plane" (others: [Point; 3]) {
   middle = max_depth / 2
   expect Plane(others, [middle + others[0].x, middle + others[1].x, middle + others[2].x])
     == Plane(corners, [middle, middle + 4096, middle])
+}
+
+type Rise = Int where -1000 <= it <= 1000
+type Run = Int where 1 <= it <= 1000
+data Node { i: Rise, j: Rise }
+
+// The nodes are `run` units apart, and the depth goes up by a whole number from each to the next.
+// So every node is exactly on the plane, though its slopes are fractions.
+fn through(nodes: [Node; 3], rises: (Rise, Rise), run: Run) -> Plane? {
+  points = arrays.map(nodes, node => Point { x: 1 + node.i * run, y: node.j * run - 2 })
+  if double_area(points[0], points[1], points[2]) == 0 { return none }
+  Plane(points, arrays.map(nodes, node => max_depth / 2 + node.i * rises.0 + node.j * rises.1))
+}
+
+test "coplanar triangles have the same plane when its terms are rounded" (
+  nodes: [Node; 3],
+  rises: (Rise, Rise),
+  any_run: Run,
+) {
+  run = each(3, 7, 999, any_run)
+  smallest = [Node { i: 0, j: 0 }, Node { i: 1, j: 0 }, Node { i: 0, j: 1 }]
+  [a, b, c] = nodes
+  plane = through(each([a, b, c], [a, c, b]), rises, run) else return
+  expect plane == through(smallest, rises, run)
 }
 
 // Compares each covered sample of a tile with the exact weighted mean of the corners' depths, and

@@ -1,4 +1,4 @@
-import multisample { BadVertex, Target, Triangle, Vertex }
+import multisample { BadVertex, Target, Transfer, Triangle, Vertex }
 import ./shapes { backdrop, black, blue, rectangle, red, white }
 
 test "an edge splits a pixel's samples" {
@@ -16,6 +16,21 @@ test "the nearer triangle wins, and the earlier one wins a tie" {
   var target = Target(4, 4, black)
   for batch in triangles.chunks(each(1, 4)) { _ = target.draw(batch) }
   expect target.samples_at(1, 1) == [winner; 8]
+}
+
+test "the earlier of two coplanar triangles wins every sample, even on a slope of thirds" {
+  // The depth goes up by 5 steps in every 3 pixels across, and falls by 7 in every 3 down.
+  corners = [(-3, -3), (60, 0), (0, 63), (-300, 3), (30, 3000), (33, -900)].map(((x, y)) => {
+    Vertex(F64(x), F64(y), 0.5 + F64((5 * x - 7 * y) / 3) / 16_777_216.0)
+  })
+
+  small = Triangle { corners: [corners[0], corners[1], corners[2]], color: red }
+  large = Triangle { corners: [corners[3], corners[4], corners[5]], color: blue }
+  (first, second) = each((small, large), (large, small))
+  var target = Target(24, 24, black)
+  _ = target.draw([first])
+  expect target.draw([second]).depth == Transfer { read: 36 * 512, written: 0 }
+  expect target.resolve().pixels == List.filled(24 * 24, first.color)
 }
 
 test "triangles that cross inside a pixel share it" {
