@@ -61,5 +61,7 @@ fn Vertex.depth(self) -> Depth { snap(@z, max_depth) }
 
 // Halves go up on both sides of zero, so that a shape isn't changed by moving it a whole pixel.
 inline fn snap(value: F64, scale: Int) -> Int {
-  (value * F64(scale) + 0.5).floor().to_int() else panic("a vertex wasn't checked")
+  // Scaling by a power of two is exact, but adding 0.5 to a float isn't.
+  halves = (value * F64(2 * scale)).floor().to_int() else panic("a vertex wasn't checked")
+  (halves + 1) >> 1
 }

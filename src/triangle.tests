@@ -26,3 +26,12 @@ test "a corner snaps to the nearest 256th of a pixel" {
   expect prepare(with_last_corner(Vertex(4.0, each(0.49, -0.5) / 256.0, 0.0))) is none
   expect prepare(with_last_corner(Vertex(4.0, each(0.5, -0.51) / 256.0, 0.0))) is not none
 }
+
+test "the floats on either side of a half snap to the nearer side" {
+  scale = each(units_per_pixel, max_depth)
+  below = each(-200, -2, -1, 0, 1, 2, 200)
+  half = (F64(below) + 0.5) / F64(scale)
+  beside = [F64.from_bits(half.bits() - 1), F64.from_bits(half.bits() + 1)].sorted()
+  expect [beside[0], half, beside[1]].map(value => snap(value, scale))
+    == [below, below + 1, below + 1]
+}

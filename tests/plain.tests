@@ -75,7 +75,10 @@ fn snapped(vertex: Vertex) -> Corner {
   }
 }
 
-fn nearest(value: F64) -> Int { (value + 0.5).floor().to_int() else panic("not a number") }
+fn nearest(value: F64) -> Int {
+  below = value.floor().to_int() else panic("not a number")
+  if value >= F64(below) + 0.5 { below + 1 } else { below }
+}
 
 fn pixels_near(positions: [Int], size: Int) -> List<Int> {
   sorted = positions.sorted()
