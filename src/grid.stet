@@ -26,6 +26,8 @@ pub type TileSamples = [PixelSamples; tile_pixels]
 
 // Returns a mask whose bit k is set if sample k passes the test.
 pub inline fn samples_where(passes: fn(Int) -> Bool) -> u8 {
+  claim every k in 0..samples_per_pixel { has_bit(result, k) == passes(k) }
+
   var mask: u32 = 0
   for k in 0..samples_per_pixel {
     mask |= if passes(k) { u32(1) << k } else { 0 }
@@ -36,6 +38,10 @@ pub inline fn samples_where(passes: fn(Int) -> Bool) -> u8 {
 
 // Takes the samples in `mask` from `chosen`, and the rest from `others`.
 pub inline fn select(mask: u8, chosen: PixelSamples, others: PixelSamples) -> PixelSamples {
+  claim every k in 0..samples_per_pixel {
+    result[k] == if has_bit(mask, k) { chosen[k] } else { others[k] }
+  }
+
   var samples = splat(0)
   for k in 0..samples_per_pixel {
     samples[k] = if (u32(mask) & (u32(1) << k)) != 0 { chosen[k] } else { others[k] }
