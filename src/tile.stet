@@ -59,6 +59,8 @@ spec fn is_first_of_its_color(samples: PixelSamples, k: Int) -> Bool {
 
 // How many different colors a pixel has.
 spec fn color_count(samples: PixelSamples) -> Int {
+  claim result >= 1
+
   range_list(0, samples_per_pixel).count(k => is_first_of_its_color(samples, k))
 }
 
@@ -80,10 +82,50 @@ spec fn listed(indices: [Indices], lists: [Color], pixel: Int, k: Int) -> Color?
   lists.get(list_start(indices, pixel) + indices[pixel].of_sample(k))
 }
 
+spec fn has_only(samples: TileSamples, color: Color) -> Bool {
+  every pixel in 0..tile_pixels {
+    every k in 0..samples_per_pixel { samples[pixel][k] == color }
+  }
+}
+
+// This and `cost` are README.md's table of forms, so they spell out its numbers.
+pub spec fn Form.can_hold(self, samples: TileSamples, background: Color) -> Bool {
+  match self {
+    :cleared => has_only(samples, background)
+    :single_color => has_only(samples, samples[0][0])
+    :indexed => every pixel in 0..16 { color_count(samples[pixel]) <= 4 }
+    :expanded => true
+  }
+}
+
+pub spec fn Form.cost(self, samples: TileSamples) -> Int {
+  match self {
+    :cleared => 0
+    :single_color => 4
+    :indexed => 32 + 4 * samples.sum(pixel => color_count(pixel))
+    :expanded => 512
+  }
+}
+
+// Whether the tile has these samples, in the first form that can hold them, at that form's cost.
+pub spec fn Tile.is_packing_of(self, samples: TileSamples, background: Color) -> Bool {
+  (every pixel in 0..tile_pixels {
+    every k in 0..samples_per_pixel { @color(background, pixel, k) == samples[pixel][k] }
+  })
+    and @form().can_hold(samples, background)
+    and (every other: Form {
+      Int(other) >= Int(@form()) or not other.can_hold(samples, background)
+    })
+    and @bytes() == @form().cost(samples)
+}
+
 // Stores the samples in the smallest form that holds them.
 pub simd fn Tile.pack(samples: TileSamples, background: Color) -> Tile {
-  claim every pixel in 0..tile_pixels {
-    every k in 0..samples_per_pixel { result.color(background, pixel, k) == samples[pixel][k] }
+  claim result.is_packing_of(samples, background)
+
+  // No other form that would do takes fewer bytes, so compression never costs any.
+  claim every other: Form {
+    if other.can_hold(samples, background) { result.bytes() <= other.cost(samples) }
   }
 
   first = samples[0][0]
@@ -95,6 +137,8 @@ pub simd fn Tile.pack(samples: TileSamples, background: Color) -> Tile {
   var lists = [Color(0); tile_pixels * max_list_size], used = 0
   for pixel in 0..tile_pixels {
     invariant 0 <= used <= max_list_size * pixel, used == list_start(indices, pixel)
+    invariant used == samples[..pixel].sum(each => color_count(each))
+    invariant every done in 0..pixel { color_count(samples[done]) <= max_list_size }
     invariant every done in 0..pixel {
       every k in 0..samples_per_pixel {
         listed(indices, lists[..used], done, k) == samples[done][k]
@@ -159,9 +203,7 @@ inline fn list_colors(
 }
 
 inline fn is_filled_with(samples: TileSamples, color: Color) -> Bool {
-  claim result == every pixel in 0..tile_pixels {
-    every k in 0..samples_per_pixel { samples[pixel][k] == color }
-  }
+  claim result == has_only(samples, color)
 
   var differences = splat(0)
   for pixel in 0..tile_pixels {
