@@ -15,6 +15,21 @@ pub const steps_per_pixel = 16
 pub const sample_x: [i32; samples_per_pixel] = [9, 7, 13, 5, 3, 1, 11, 15]
 pub const sample_y: [i32; samples_per_pixel] = [5, 11, 9, 3, 13, 7, 15, 1]
 
+// Where sample k of a tile's pixel is, in steps from the tile's corner.
+pub spec fn x_in_tile(pixel: Int, k: Int) -> Int {
+  require 0 <= pixel < tile_pixels, 0 <= k < samples_per_pixel
+  claim 0 < result < tile_side * steps_per_pixel
+
+  pixel % tile_side * steps_per_pixel + sample_x[k]
+}
+
+pub spec fn y_in_tile(pixel: Int, k: Int) -> Int {
+  require 0 <= pixel < tile_pixels, 0 <= k < samples_per_pixel
+  claim 0 < result < tile_side * steps_per_pixel
+
+  pixel / tile_side * steps_per_pixel + sample_y[k]
+}
+
 // Four 8-bit channels, as in 0xRRGGBBAA. They're all treated alike, so any other order works too.
 pub type Color = u32
 
@@ -58,21 +73,53 @@ pub type Mask { halves: [u64; 2] }
 pub const no_samples = Mask { halves: [0, 0] }
 pub const all_samples = Mask { halves: [u64.max_value(); 2] }
 
+pub spec fn Mask.has(self, pixel: Int, k: Int) -> Bool {
+  0 <= pixel < tile_pixels and 0 <= k < samples_per_pixel and has_bit(@of_pixel(pixel), k)
+}
+
 pub inline fn Mask.of_pixel(self, pixel: Int) -> u8 {
   u8.wrap(@halves[pixel >> 3] >> (8 * (pixel & 7)))
 }
 
 pub inline fn Mask.add(edit self, pixel: Int, samples: u8) {
+  claim every each in 0..tile_pixels {
+    @of_pixel(each) == (old self).of_pixel(each) | if each == pixel { samples } else { 0 }
+  }
+
+  claim every each in 0..tile_pixels {
+    every k in 0..samples_per_pixel {
+      @has(each, k) == ((old self).has(each, k) or each == pixel and has_bit(samples, k))
+    }
+  }
+
   @halves[pixel >> 3] |= u64(samples) << (8 * (pixel & 7))
 }
 
-pub inline fn Mask.is_empty(self) -> Bool { (@halves[0] | @halves[1]) == 0 }
+pub inline fn Mask.is_empty(self) -> Bool {
+  claim result == every pixel in 0..tile_pixels {
+    every k in 0..samples_per_pixel { not @has(pixel, k) }
+  }
+
+  (@halves[0] | @halves[1]) == 0
+}
 
 pub inline fn Mask.union(self, other: Mask) -> Mask {
+  claim every pixel in 0..tile_pixels {
+    every k in 0..samples_per_pixel {
+      result.has(pixel, k) == (@has(pixel, k) or other.has(pixel, k))
+    }
+  }
+
   Mask { halves: [@halves[0] | other.halves[0], @halves[1] | other.halves[1]] }
 }
 
 pub inline fn Mask.intersection(self, other: Mask) -> Mask {
+  claim every pixel in 0..tile_pixels {
+    every k in 0..samples_per_pixel {
+      result.has(pixel, k) == (@has(pixel, k) and other.has(pixel, k))
+    }
+  }
+
   Mask { halves: [@halves[0] & other.halves[0], @halves[1] & other.halves[1]] }
 }
 

@@ -1,8 +1,10 @@
 // Which samples a triangle covers. It's all exact integer arithmetic, so neighbors always agree.
 
+part proofs/outline
+
 import ./grid {
   Mask, Rect, all_samples, no_samples, sample_x, sample_y, samples_per_pixel, samples_where,
-  steps_per_pixel, tile_pixels, tile_side,
+  steps_per_pixel, tile_pixels, tile_side, x_in_tile, y_in_tile,
 }
 
 // Positions are 16.8 fixed point, as in Direct3D. That's the widest format in which an edge's
@@ -79,11 +81,11 @@ pub inline fn Outline.misses(self, area: Rect) -> Bool {
 
 // Returns the samples that the triangle covers in the tile that starts at this pixel.
 pub simd fn Outline.coverage(self, left: PixelCoordinate, top: PixelCoordinate) -> Mask {
-  tested claim every pixel in 0..tile_pixels {
+  claim every pixel in 0..tile_pixels {
     every k in 0..samples_per_pixel {
-      (((result.of_pixel(pixel) >> k) & 1) == 1) == @covers(
-        (left + pixel % tile_side) * steps_per_pixel + sample_x[k],
-        (top + pixel / tile_side) * steps_per_pixel + sample_y[k],
+      result.has(pixel, k) == @covers(
+        left * steps_per_pixel + x_in_tile(pixel, k),
+        top * steps_per_pixel + y_in_tile(pixel, k),
       )
     }
   }
@@ -91,7 +93,16 @@ pub simd fn Outline.coverage(self, left: PixelCoordinate, top: PixelCoordinate) 
   reach = tile_side * steps_per_pixel - 1
   var at_corner = [i32(0); 3], is_inside = true
   for e in 0..3 {
+    invariant every done in 0..e {
+      @edges[done].is_moved_to(at_corner[done], left, top) and @edges[done].fits(at_corner[done])
+    }
+
+    invariant if is_inside {
+      every done in 0..e { @edges[done].includes_tile(left, top) }
+    }
+
     edge = @edges[e]
+    proof changes_across_tile(edge, left, top)
     value = edge.at(left * steps_per_pixel, top * steps_per_pixel)
     largest_rise = (max(edge.per_x, 0) + max(edge.per_y, 0)) * reach
     largest_fall = (max(-edge.per_x, 0) + max(-edge.per_y, 0)) * reach
@@ -108,6 +119,11 @@ pub simd fn Outline.coverage(self, left: PixelCoordinate, top: PixelCoordinate) 
 // An edge changes by at most 2 * 2^24 * 63 across a tile, so every value that is tested fits. Only
 // the unused step past the last row or column can wrap.
 inline fn Outline.test_samples(self, at_corner: [i32; 3]) -> Mask {
+  proved require every e in 0..3 { @edges[e].fits(at_corner[e]) }
+  claim every pixel in 0..tile_pixels {
+    every k in 0..samples_per_pixel { result.has(pixel, k) == @passes(at_corner, pixel, k) }
+  }
+
   var in_row = [[i32(0); samples_per_pixel]; 3], per_column = [i32(0); 3], per_row = [i32(0); 3]
   for e in 0..3 {
     (per_x, per_y) = (i32(@edges[e].per_x), i32(@edges[e].per_y))
@@ -119,9 +135,28 @@ inline fn Outline.test_samples(self, at_corner: [i32; 3]) -> Mask {
 
   var covered = no_samples
   for row in 0..tile_side {
+    invariant if row < tile_side { @has_values(in_row, at_corner, row * tile_side) }
+    invariant every pixel in 0..tile_pixels {
+      every k in 0..samples_per_pixel {
+        covered.has(pixel, k) == (pixel < row * tile_side and @passes(at_corner, pixel, k))
+      }
+    }
+
     var values = copy in_row
     for column in 0..tile_side {
+      invariant if column < tile_side { @has_values(values, at_corner, row * tile_side + column) }
+      invariant every pixel in 0..tile_pixels {
+        every k in 0..samples_per_pixel {
+          covered.has(pixel, k)
+            == (pixel < row * tile_side + column and @passes(at_corner, pixel, k))
+        }
+      }
+
       outside = samples_where(k => (values[0][k] | values[1][k] | values[2][k]) < 0)
+      prove every k in 0..samples_per_pixel {
+        has_bit(~outside, k) == @passes(at_corner, row * tile_side + column, k)
+      }
+
       covered.add(row * tile_side + column, ~outside)
       advance(edit values, per_column)
     }
@@ -133,6 +168,10 @@ inline fn Outline.test_samples(self, at_corner: [i32; 3]) -> Mask {
 }
 
 inline fn advance(edit values: [[i32; samples_per_pixel]; 3], changes: [i32; 3]) {
+  claim every e in 0..3 {
+    every k in 0..samples_per_pixel { values[e][k] == (old values)[e][k] +% changes[e] }
+  }
+
   for e in 0..3 {
     for k in 0..samples_per_pixel { values[e][k] = values[e][k] +% changes[e] }
   }
