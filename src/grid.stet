@@ -30,6 +30,12 @@ pub spec fn y_in_tile(pixel: Int, k: Int) -> Int {
   pixel / tile_side * steps_per_pixel + sample_y[k]
 }
 
+// Sample k of the target's pixel (x, y). Claims about more than one tile are in terms of these.
+pub spec data Sample { x: Size, y: Size, k: Int } where 0 <= k < samples_per_pixel
+
+pub spec fn Sample.x_in_steps(self) -> Int { @x * steps_per_pixel + sample_x[@k] }
+pub spec fn Sample.y_in_steps(self) -> Int { @y * steps_per_pixel + sample_y[@k] }
+
 // Four 8-bit channels, as in 0xRRGGBBAA. They're all treated alike, so any other order works too.
 pub type Color = u32
 
@@ -145,6 +151,8 @@ pub inline fn Mask.each_pixel(self, visit: fn(Int, u8)) {
 
 // Pixels from `left` and `top`, up to but not including `right` and `bottom`.
 pub data Rect { left: Int, top: Int, right: Int, bottom: Int }
+
+pub spec fn Rect.has(self, x: Int, y: Int) -> Bool { @left <= x < @right and @top <= y < @bottom }
 
 pub inline fn Rect.is_empty(self) -> Bool { @left >= @right or @top >= @bottom }
 

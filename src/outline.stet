@@ -3,7 +3,7 @@
 part proofs/outline
 
 import ./grid {
-  Mask, Rect, all_samples, no_samples, sample_x, sample_y, samples_per_pixel, samples_where,
+  Mask, Rect, Sample, all_samples, no_samples, sample_x, sample_y, samples_per_pixel, samples_where,
   steps_per_pixel, tile_pixels, tile_side, x_in_tile, y_in_tile,
 }
 
@@ -42,8 +42,15 @@ inline fn Edge.at(self, x: Int, y: Int) -> Int { @per_x * x + @per_y * y + @at_o
 
 spec fn Edge.includes(self, x: Int, y: Int) -> Bool { @per_x * x + @per_y * y + @at_origin >= 0 }
 
-// `bounds` holds every pixel in which the triangle may cover a sample.
 pub type Outline { edges: [Edge; 3], pub readonly bounds: Rect }
+  // `bounds` holds every pixel in which the triangle covers a sample.
+  claim every at: Sample {
+    if encloses(@edges, at.x_in_steps(), at.y_in_steps()) { @bounds.has(at.x, at.y) }
+  }
+
+spec fn encloses(edges: [Edge; 3], x: Int, y: Int) -> Bool {
+  edges[0].includes(x, y) and edges[1].includes(x, y) and edges[2].includes(x, y)
+}
 
 // Takes the corners in either order. Returns none if they enclose no area.
 pub fn Outline.new(a: Point, b: Point, c: Point) -> Outline? {
@@ -52,6 +59,7 @@ pub fn Outline.new(a: Point, b: Point, c: Point) -> Outline? {
   area = double_area(a, b, c)
   if area == 0 { return none }
   (second, third) = if area > 0 { (b, c) } else { (c, b) }
+  proof samples_are_between_the_corners(a, second, third)
 
   Outline {
     edges: [Edge(a, second), Edge(second, third), Edge(third, a)],
@@ -65,13 +73,19 @@ pub fn Outline.new(a: Point, b: Point, c: Point) -> Outline? {
 }
 
 // Whether the triangle claims a sample at this position, in steps.
-spec fn Outline.covers(self, x: Int, y: Int) -> Bool {
-  @edges[0].includes(x, y) and @edges[1].includes(x, y) and @edges[2].includes(x, y)
+pub spec fn Outline.covers(self, x: Int, y: Int) -> Bool { encloses(@edges, x, y) }
+
+pub spec fn Outline.covers_sample(self, at: Sample) -> Bool {
+  @covers(at.x_in_steps(), at.y_in_steps())
 }
 
 // A quick test of whether all of `area` is outside one edge. A long, thin triangle misses most of
 // its bounds.
 pub inline fn Outline.misses(self, area: Rect) -> Bool {
+  claim every at: Sample {
+    if result and area.has(at.x, at.y) { not @covers_sample(at) }
+  }
+
   @edges.any(edge => {
     x = if edge.per_x > 0 { area.right } else { area.left }
     y = if edge.per_y > 0 { area.bottom } else { area.top }
@@ -179,6 +193,11 @@ inline fn advance(edit values: [[i32; samples_per_pixel]; 3], changes: [i32; 3])
 
 spec fn claims_sample(a: Point, b: Point, c: Point, x: Int, y: Int) -> Bool {
   Outline.new(a, b, c) is some(outline) and outline.covers(x, y)
+}
+
+// Twice the signed area of a, b and a position in steps. It's the weight of the third corner there.
+pub spec fn weight(a: Point, b: Point, x: Int, y: Int) -> Int {
+  (b.x - a.x) * (units_per_step * y - a.y) - (b.y - a.y) * (units_per_step * x - a.x)
 }
 
 // Every position belongs to exactly one side of an edge.

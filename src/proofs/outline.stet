@@ -1,4 +1,5 @@
-// Why the 32-bit lanes of `Outline.coverage` give the same answers as exact arithmetic.
+// Why the 32-bit lanes of `Outline.coverage` give the same answers as exact arithmetic, and why a
+// triangle stays inside its bounds.
 
 part of outline
 
@@ -75,5 +76,68 @@ spec fn Outline.has_values(
 
   every e in 0..3 {
     every k in 0..samples_per_pixel { values[e][k] == at_corner[e] + @edges[e].change(pixel, k) }
+  }
+}
+
+proof fn an_edge_includes_no_negative_weight(a: Point, b: Point, x: Int, y: Int) {
+  claim if Edge(a, b).includes(x, y) { weight(a, b, x, y) >= 0 }
+}
+
+pub proof fn a_weighted_mean_is_between(
+  values: (Int, Int, Int),
+  weights: (Int, Int, Int),
+  mean: Int,
+  low: Int,
+  high: Int,
+) {
+  require weights.0 >= 0, weights.1 >= 0, weights.2 >= 0, weights.0 + weights.1 + weights.2 > 0
+  require low <= values.0 <= high, low <= values.1 <= high, low <= values.2 <= high
+  require values.0 * weights.0 + values.1 * weights.1 + values.2 * weights.2
+    == mean * (weights.0 + weights.1 + weights.2)
+
+  claim low <= mean <= high
+}
+
+// A position that's enclosed is a weighted mean of the corners.
+proof fn is_between_the_corners(a: Point, b: Point, c: Point, x: Int, y: Int) {
+  require double_area(a, b, c) > 0, encloses([Edge(a, b), Edge(b, c), Edge(c, a)], x, y)
+
+  claim min(a.x, min(b.x, c.x)) <= units_per_step * x <= max(a.x, max(b.x, c.x))
+  claim min(a.y, min(b.y, c.y)) <= units_per_step * y <= max(a.y, max(b.y, c.y))
+
+  an_edge_includes_no_negative_weight(a, b, x, y)
+  an_edge_includes_no_negative_weight(b, c, x, y)
+  an_edge_includes_no_negative_weight(c, a, x, y)
+  weights = (weight(b, c, x, y), weight(c, a, x, y), weight(a, b, x, y))
+  a_weighted_mean_is_between(
+    (a.x, b.x, c.x),
+    weights,
+    units_per_step * x,
+    min(a.x, min(b.x, c.x)),
+    max(a.x, max(b.x, c.x)),
+  )
+  a_weighted_mean_is_between(
+    (a.y, b.y, c.y),
+    weights,
+    units_per_step * y,
+    min(a.y, min(b.y, c.y)),
+    max(a.y, max(b.y, c.y)),
+  )
+}
+
+proof fn samples_are_between_the_corners(a: Point, b: Point, c: Point) {
+  require double_area(a, b, c) > 0
+
+  claim every at: Sample {
+    if encloses([Edge(a, b), Edge(b, c), Edge(c, a)], at.x_in_steps(), at.y_in_steps()) {
+      min(a.x, min(b.x, c.x)) < (at.x + 1) * units_per_pixel
+        and at.x * units_per_pixel < max(a.x, max(b.x, c.x))
+        and min(a.y, min(b.y, c.y)) < (at.y + 1) * units_per_pixel
+        and at.y * units_per_pixel < max(a.y, max(b.y, c.y))
+    }
+  } by {
+    if encloses([Edge(a, b), Edge(b, c), Edge(c, a)], at.x_in_steps(), at.y_in_steps()) {
+      is_between_the_corners(a, b, c, at.x_in_steps(), at.y_in_steps())
+    }
   }
 }
