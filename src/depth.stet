@@ -1,8 +1,10 @@
 // A triangle's depth at each sample, and the depth test.
 
+part proofs/depth
+
 import ./grid {
-  Mask, TileSamples, no_samples, sample_x, sample_y, samples_per_pixel, samples_where, select,
-  splat, steps_per_pixel, tile_pixels, tile_side,
+  Mask, PixelSamples, TileSamples, no_samples, sample_x, sample_y, samples_per_pixel, samples_where,
+  select, splat, steps_per_pixel, tile_pixels, tile_side, x_in_tile, y_in_tile,
 }
 import ./outline { PixelCoordinate, Point, double_area, units_per_step }
 
@@ -44,6 +46,24 @@ inline fn fixed_point(numerator: i128, denominator: Int) -> u64 {
   u64.wrap(-(-scaled).floor_div(denominator.abs()))
 }
 
+spec fn Plane.value_at(self, x: Int, y: Int) -> u64 {
+  opaque
+
+  u64((@at_origin + @per_x * x + @per_y * y).floor_mod(1 << 64))
+}
+
+// The plane's depth at a position in steps.
+pub spec fn Plane.depth_at(self, x: Int, y: Int) -> Int { @value_at(x, y) >> fraction_bits }
+
+spec fn Plane.depth_in_tile(self, left: Int, top: Int, pixel: Int, k: Int) -> Int {
+  require 0 <= pixel < tile_pixels, 0 <= k < samples_per_pixel
+
+  @depth_at(
+    left * steps_per_pixel + x_in_tile(pixel, k),
+    top * steps_per_pixel + y_in_tile(pixel, k),
+  )
+}
+
 // Returns the covered samples at which the plane is strictly nearer than `depths`, and stores its
 // depth in those. The tile starts at the pixel (left, top).
 pub simd fn Plane.test_and_store(
@@ -53,27 +73,97 @@ pub simd fn Plane.test_and_store(
   covered: Mask,
   edit depths: TileSamples,
 ) -> Mask {
-  at_corner = @at_origin +% @change_over(left * steps_per_pixel, top * steps_per_pixel)
-  var in_first_pixel = [u64(0); samples_per_pixel]
-  for k in 0..samples_per_pixel {
-    in_first_pixel[k] = at_corner +% @change_over(sample_x[k], sample_y[k])
+  claim every pixel in 0..tile_pixels {
+    every k in 0..samples_per_pixel {
+      depth = @depth_in_tile(left, top, pixel, k)
+      wins = covered.has(pixel, k) and depth < (old depths)[pixel][k]
+      result.has(pixel, k) == wins
+        and depths[pixel][k] == if wins { depth } else { (old depths)[pixel][k] }
+    }
   }
 
+  in_first_pixel = @at_samples(left, top)
   var nearer = no_samples
   covered.each_pixel((pixel, samples) => {
-    change = @change_over(pixel % tile_side * steps_per_pixel, pixel / tile_side * steps_per_pixel)
-    var on_plane = splat(0)
-    for k in 0..samples_per_pixel {
-      on_plane[k] = u32((in_first_pixel[k] +% change) >> fraction_bits)
+    invariant every each in 0..tile_pixels {
+      every k in 0..samples_per_pixel {
+        depth = @depth_in_tile(left, top, each, k)
+        wins = each < pixel and covered.has(each, k) and depth < (old depths)[each][k]
+        nearer.has(each, k) == wins
+          and depths[each][k] == if wins { depth } else { (old depths)[each][k] }
+      }
     }
 
-    offered = select(samples, on_plane, splat(cleared_depth))
-    var stored = depths[pixel]
-    nearer.add(pixel, samples_where(k => offered[k] < stored[k]))
-    for k in 0..samples_per_pixel { stored[k] = min(stored[k], offered[k]) }
-    depths[pixel] = stored
+    on_plane = @depths_in_pixel(in_first_pixel, pixel)
+    proof moving_to_a_pixel(self, left, top, pixel)
+    prove every k in 0..samples_per_pixel { on_plane[k] == @depth_in_tile(left, top, pixel, k) }
+    prove samples == covered.of_pixel(pixel)
+    nearer.add(pixel, keep_nearer(samples, on_plane, edit depths[pixel]))
   })
 
+  nearer
+}
+
+// The plane's value at each sample of a pixel, with its fraction.
+inline fn Plane.at_samples(
+  self,
+  x: PixelCoordinate,
+  y: PixelCoordinate,
+) -> [u64; samples_per_pixel] {
+  claim every k in 0..samples_per_pixel {
+    result[k] == @value_at(x * steps_per_pixel + sample_x[k], y * steps_per_pixel + sample_y[k])
+  }
+
+  at_corner = @at_origin +% @change_over(x * steps_per_pixel, y * steps_per_pixel)
+  var values = [u64(0); samples_per_pixel]
+  for k in 0..samples_per_pixel {
+    invariant every done in 0..k {
+      values[done]
+        == @value_at(x * steps_per_pixel + sample_x[done], y * steps_per_pixel + sample_y[done])
+    }
+
+    proof values_add_up(self, x * steps_per_pixel, y * steps_per_pixel, sample_x[k], sample_y[k])
+    values[k] = at_corner +% @change_over(sample_x[k], sample_y[k])
+  }
+
+  values
+}
+
+inline fn Plane.depths_in_pixel(
+  self,
+  in_first_pixel: [u64; samples_per_pixel],
+  pixel: Int,
+) -> PixelSamples {
+  proved require 0 <= pixel < tile_pixels
+  claim every k in 0..samples_per_pixel {
+    result[k]
+      == (
+        in_first_pixel[k]
+          +% @change_over(pixel % tile_side * steps_per_pixel, pixel / tile_side * steps_per_pixel)
+      ) >> fraction_bits
+  }
+
+  change = @change_over(pixel % tile_side * steps_per_pixel, pixel / tile_side * steps_per_pixel)
+  var on_plane = splat(0)
+  for k in 0..samples_per_pixel {
+    on_plane[k] = u32((in_first_pixel[k] +% change) >> fraction_bits)
+  }
+
+  on_plane
+}
+
+// The depth test, for the covered samples of one pixel. Returns those that pass.
+inline fn keep_nearer(covered: u8, on_plane: PixelSamples, edit depths: PixelSamples) -> u8 {
+  claim every k in 0..samples_per_pixel {
+    wins = has_bit(covered, k) and on_plane[k] < (old depths)[k]
+    has_bit(result, k) == wins and depths[k] == if wins { on_plane[k] } else { (old depths)[k] }
+  }
+
+  offered = select(covered, on_plane, splat(u32.max_value()))
+  var stored = depths
+  nearer = samples_where(k => offered[k] < stored[k])
+  for k in 0..samples_per_pixel { stored[k] = min(stored[k], offered[k]) }
+  depths = stored
   nearer
 }
 

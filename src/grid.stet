@@ -1,5 +1,7 @@
 // How samples are laid out in a pixel, and pixels in a tile.
 
+part proofs/grid
+
 pub const samples_per_pixel = 8
 pub const tile_side = 4
 pub const tile_pixels = tile_side * tile_side
@@ -137,15 +139,24 @@ pub inline fn Mask.each_pixel(self, visit: fn(Int, u8)) {
     return
   }
 
-  for half in 0..2 {
-    var rest = @halves[half]
-    while rest != 0 {
-      decreases rest
+  @each_pixel_in_half(0, visit)
+  @each_pixel_in_half(1, visit)
+}
 
-      shift = rest.trailing_zeros() & 56
-      visit(8 * half + (shift >> 3), u8.wrap(rest >> shift))
-      rest &= (rest - 1) & ~(u64(0xff) << shift)
-    }
+inline fn Mask.each_pixel_in_half(self, half: Int, visit: fn(Int, u8)) {
+  proved require 0 <= half < 2
+
+  proof starting_a_half(self, half)
+  var rest = @halves[half]
+  while rest != 0 {
+    invariant is_rest_of(@halves[half], rest)
+    decreases rest
+
+    // A visitor's `invariant` is about the next pixel, so with none left this has to come to 64.
+    shift = rest.trailing_zeros() & ~7
+    proof visiting_a_pixel(self, half, rest)
+    visit(8 * half + (shift >> 3), u8.wrap(rest >> shift))
+    rest &= (rest - 1) & ~(u64(0xff) << shift)
   }
 }
 
