@@ -6,7 +6,10 @@ import ./grid {
   Mask, PixelSamples, TileSamples, no_samples, sample_x, sample_y, samples_per_pixel, samples_where,
   select, splat, steps_per_pixel, tile_pixels, tile_side, x_in_tile, y_in_tile,
 }
-import ./outline { PixelCoordinate, Point, double_area, units_per_step }
+import ./outline {
+  PixelCoordinate, Point, claims_sample, double_area, max_coordinate, units_per_step, weight,
+  weights_have_one_sign,
+}
 
 pub const max_depth = 1 << 24
 pub type Depth = Int where 0 <= it <= max_depth
@@ -27,6 +30,7 @@ pub type Plane { at_origin: u64, per_x: u64, per_y: u64 }
 
 pub fn Plane.new(corners: [Point; 3], depths: [Depth; 3]) -> Plane {
   require double_area(corners[0], corners[1], corners[2]) != 0
+  claim result.has_terms(exact_plane(corners, depths))
 
   [a, b, c] = corners
   area = double_area(a, b, c)
@@ -42,6 +46,9 @@ pub fn Plane.new(corners: [Point; 3], depths: [Depth; 3]) -> Plane {
 }
 
 inline fn fixed_point(numerator: i128, denominator: Int) -> u64 {
+  proved require denominator != 0
+  claim result == rounded_up(numerator * denominator.sign(), denominator.abs()).floor_mod(1 << 64)
+
   scaled = numerator * (denominator.sign() * (1 << fraction_bits))
   u64.wrap(-(-scaled).floor_div(denominator.abs()))
 }
@@ -169,4 +176,51 @@ inline fn keep_nearer(covered: u8, on_plane: PixelSamples, edit depths: PixelSam
 
 inline fn Plane.change_over(self, x_steps: Int, y_steps: Int) -> u64 {
   @per_x *% u64(x_steps) +% @per_y *% u64(y_steps)
+}
+
+// A depth that's `numerator / denominator` exactly.
+pub spec data Fraction { numerator: Int, denominator: Int }
+
+// The weighted mean of the corners' depths at a position in steps.
+pub spec fn exact_depth(corners: [Point; 3], depths: [Depth; 3], x: Int, y: Int) -> Fraction {
+  [a, b, c] = corners
+  area = double_area(a, b, c)
+  weighted =
+    depths[0] * weight(b, c, x, y) + depths[1] * weight(c, a, x, y) + depths[2] * weight(a, b, x, y)
+  if area > 0 {
+    Fraction { numerator: weighted, denominator: area }
+  } else {
+    Fraction { numerator: -weighted, denominator: -area }
+  }
+}
+
+// NOTES.md's rule: exact - 1 < depth < exact + 2^-18.
+pub spec fn Fraction.rounds_to(self, depth: Int) -> Bool {
+  @numerator < (depth + 1) * @denominator
+    and (depth * @denominator - @numerator) * (1 << 18) < @denominator
+}
+
+// The position is one that the triangle claims, in the largest target.
+pub proof fn depth_is_nearly_exact(corners: [Point; 3], depths: [Depth; 3], x: Int, y: Int) {
+  require claims_sample(corners[0], corners[1], corners[2], x, y)
+  require 0 <= x < max_coordinate * steps_per_pixel, 0 <= y < max_coordinate * steps_per_pixel
+
+  spec depth = Plane(corners, depths).depth_at(x, y)
+  claim exact_depth(corners, depths, x, y).rounds_to(depth)
+
+  // A triangle is never drawn nearer than its nearest corner, or beyond its farthest.
+  claim min(depths[0], min(depths[1], depths[2]))
+    <= depth
+    <= max(depths[0], max(depths[1], depths[2]))
+
+  the_exact_plane_interpolates(corners, depths, x, y)
+  the_exact_depth_is_between(corners, depths, x, y)
+  rounding_adds_little(
+    Plane(corners, depths),
+    exact_plane(corners, depths),
+    x,
+    y,
+    min(depths[0], min(depths[1], depths[2])),
+    max(depths[0], max(depths[1], depths[2])),
+  )
 }

@@ -191,13 +191,33 @@ inline fn advance(edit values: [[i32; samples_per_pixel]; 3], changes: [i32; 3])
   }
 }
 
-spec fn claims_sample(a: Point, b: Point, c: Point, x: Int, y: Int) -> Bool {
+pub spec fn claims_sample(a: Point, b: Point, c: Point, x: Int, y: Int) -> Bool {
   Outline.new(a, b, c) is some(outline) and outline.covers(x, y)
 }
 
 // Twice the signed area of a, b and a position in steps. It's the weight of the third corner there.
 pub spec fn weight(a: Point, b: Point, x: Int, y: Int) -> Int {
   (b.x - a.x) * (units_per_step * y - a.y) - (b.y - a.y) * (units_per_step * x - a.x)
+}
+
+// A position that's claimed is a mean of the corners, with no weight against the others.
+pub proof fn weights_have_one_sign(a: Point, b: Point, c: Point, x: Int, y: Int) {
+  require claims_sample(a, b, c, x, y)
+
+  spec sign = double_area(a, b, c).sign()
+  claim sign * weight(a, b, x, y) >= 0,
+    sign * weight(b, c, x, y) >= 0,
+    sign * weight(c, a, x, y) >= 0
+
+  if sign > 0 {
+    an_edge_includes_no_negative_weight(a, b, x, y)
+    an_edge_includes_no_negative_weight(b, c, x, y)
+    an_edge_includes_no_negative_weight(c, a, x, y)
+  } else {
+    an_edge_includes_no_negative_weight(a, c, x, y)
+    an_edge_includes_no_negative_weight(c, b, x, y)
+    an_edge_includes_no_negative_weight(b, a, x, y)
+  }
 }
 
 // Every position belongs to exactly one side of an edge.

@@ -1,4 +1,4 @@
-// Why wrapping sums give a plane's value.
+// Why wrapping sums give a plane's value, and why that's so close to the exact one.
 
 part of depth
 
@@ -30,4 +30,137 @@ proof fn moving_to_a_pixel(plane: Plane, left: PixelCoordinate, top: PixelCoordi
       pixel / tile_side * steps_per_pixel,
     )
   }
+}
+
+// A plane's terms before they're rounded, as fractions with one denominator.
+spec data ExactPlane { at_origin: Int, per_x: Int, per_y: Int, denominator: Int }
+
+spec fn exact_plane(corners: [Point; 3], depths: [Depth; 3]) -> ExactPlane {
+  [a, b, c] = corners
+  area = double_area(a, b, c)
+  (to_b, to_c) = (depths[1] - depths[0], depths[2] - depths[0])
+  per_x = to_b * (c.y - a.y) - to_c * (b.y - a.y)
+  per_y = to_c * (b.x - a.x) - to_b * (c.x - a.x)
+
+  ExactPlane {
+    at_origin: (depths[0] * area - per_x * a.x - per_y * a.y) * area.sign(),
+    per_x: per_x * units_per_step * area.sign(),
+    per_y: per_y * units_per_step * area.sign(),
+    denominator: area.abs(),
+  }
+}
+
+spec fn ExactPlane.numerator_at(self, x: Int, y: Int) -> Int {
+  @at_origin + @per_x * x + @per_y * y
+}
+
+spec fn rounded_up(numerator: Int, denominator: Int) -> Int {
+  opaque
+
+  require denominator > 0
+  claim 0 <= result * denominator - numerator * (1 << fraction_bits) < denominator
+
+  -(-numerator * (1 << fraction_bits)).floor_div(denominator)
+}
+
+spec fn Plane.has_terms(self, exact: ExactPlane) -> Bool {
+  exact.denominator > 0
+    and @at_origin == rounded_up(exact.at_origin, exact.denominator).floor_mod(1 << 64)
+    and @per_x == rounded_up(exact.per_x, exact.denominator).floor_mod(1 << 64)
+    and @per_y == rounded_up(exact.per_y, exact.denominator).floor_mod(1 << 64)
+}
+
+proof fn the_exact_plane_interpolates(corners: [Point; 3], depths: [Depth; 3], x: Int, y: Int) {
+  require double_area(corners[0], corners[1], corners[2]) != 0
+
+  spec plane = exact_plane(corners, depths)
+  spec exact = exact_depth(corners, depths, x, y)
+  claim exact.numerator == plane.numerator_at(x, y), exact.denominator == plane.denominator
+}
+
+proof fn the_exact_depth_is_between(corners: [Point; 3], depths: [Depth; 3], x: Int, y: Int) {
+  require claims_sample(corners[0], corners[1], corners[2], x, y)
+
+  spec exact = exact_depth(corners, depths, x, y)
+  spec low = min(depths[0], min(depths[1], depths[2]))
+  spec high = max(depths[0], max(depths[1], depths[2]))
+  claim low * exact.denominator <= exact.numerator <= high * exact.denominator
+
+  [a, b, c] = corners
+  weights_have_one_sign(a, b, c, x, y)
+  if double_area(a, b, c) > 0 {
+    a_weighted_sum_is_between(
+      depths,
+      (weight(b, c, x, y), weight(c, a, x, y), weight(a, b, x, y)),
+      low,
+      high,
+    )
+  } else {
+    a_weighted_sum_is_between(
+      depths,
+      (-weight(b, c, x, y), -weight(c, a, x, y), -weight(a, b, x, y)),
+      low,
+      high,
+    )
+  }
+}
+
+proof fn a_weighted_sum_is_between(
+  values: [Depth; 3],
+  weights: (Int, Int, Int),
+  low: Int,
+  high: Int,
+) {
+  require weights.0 >= 0, weights.1 >= 0, weights.2 >= 0
+  require every value in values { low <= value <= high }
+
+  spec total = weights.0 + weights.1 + weights.2
+  claim low * total
+    <= values[0] * weights.0 + values[1] * weights.1 + values[2] * weights.2
+    <= high * total
+}
+
+// Each term is less than 2^-39 too large, and x and y are under 2^19.
+proof fn rounding_adds_little(
+  plane: Plane,
+  exact: ExactPlane,
+  x: Int,
+  y: Int,
+  low: Depth,
+  high: Depth,
+) {
+  require plane.has_terms(exact), 0 <= x < 1 << 19, 0 <= y < 1 << 19
+  require low * exact.denominator <= exact.numerator_at(x, y) <= high * exact.denominator
+
+  spec depth = plane.depth_at(x, y)
+  claim Fraction { numerator: exact.numerator_at(x, y), denominator: exact.denominator }.rounds_to(
+    depth
+  )
+  claim low <= depth <= high
+
+  at_origin = rounded_up(exact.at_origin, exact.denominator)
+  per_x = rounded_up(exact.per_x, exact.denominator)
+  per_y = rounded_up(exact.per_y, exact.denominator)
+  value = at_origin + per_x * x + per_y * y
+  prove 0
+    <= value * exact.denominator - exact.numerator_at(x, y) * (1 << 39)
+    < exact.denominator * (1 << 20)
+  dropping_the_fraction(value, exact.numerator_at(x, y), exact.denominator, low, high)
+  wrapping_is_undone(plane, at_origin, per_x, per_y, x, y)
+}
+
+proof fn dropping_the_fraction(value: Int, numerator: Int, denominator: Int, low: Int, high: Int) {
+  require denominator > 0, low * denominator <= numerator <= high * denominator
+  require 0 <= value * denominator - numerator * (1 << 39) < denominator * (1 << 20)
+
+  claim low <= value.floor_div(1 << 39) <= high
+  claim Fraction { numerator, denominator }.rounds_to(value.floor_div(1 << 39))
+}
+
+proof fn wrapping_is_undone(plane: Plane, at_origin: Int, per_x: Int, per_y: Int, x: Int, y: Int) {
+  require plane.at_origin == at_origin.floor_mod(1 << 64)
+  require plane.per_x == per_x.floor_mod(1 << 64), plane.per_y == per_y.floor_mod(1 << 64)
+  require 0 <= at_origin + per_x * x + per_y * y < 1 << 64
+
+  claim plane.value_at(x, y) == at_origin + per_x * x + per_y * y
 }

@@ -83,7 +83,7 @@ proof fn an_edge_includes_no_negative_weight(a: Point, b: Point, x: Int, y: Int)
   claim if Edge(a, b).includes(x, y) { weight(a, b, x, y) >= 0 }
 }
 
-pub proof fn a_weighted_mean_is_between(
+proof fn a_weighted_mean_is_between(
   values: (Int, Int, Int),
   weights: (Int, Int, Int),
   mean: Int,
