@@ -224,3 +224,36 @@ pub proof fn depth_is_nearly_exact(corners: [Point; 3], depths: [Depth; 3], x: I
     max(depths[0], max(depths[1], depths[2])),
   )
 }
+
+spec fn is_on_plane(corners: [Point; 3], depths: [Depth; 3], at: Point, depth: Depth) -> Bool {
+  [a, b, c] = corners
+  depth * double_area(a, b, c)
+    == depths[0] * double_area(at, b, c)
+      + depths[1] * double_area(a, at, c)
+      + depths[2] * double_area(a, b, at)
+}
+
+// Triangles in one plane have the same depth at every sample, however their terms are rounded.
+pub proof fn coplanar_triangles_tie(
+  corners: [Point; 3],
+  depths: [Depth; 3],
+  others: [Point; 3],
+  other_depths: [Depth; 3],
+) {
+  require double_area(corners[0], corners[1], corners[2]) != 0
+  require double_area(others[0], others[1], others[2]) != 0
+  require every i in 0..3 { is_on_plane(corners, depths, others[i], other_depths[i]) }
+
+  claim Plane(corners, depths) == Plane(others, other_depths)
+
+  (first, second) = (exact_plane(corners, depths), exact_plane(others, other_depths))
+  a_point_on_the_plane(corners, depths, others[0], other_depths[0])
+  a_point_on_the_plane(corners, depths, others[1], other_depths[1])
+  a_point_on_the_plane(corners, depths, others[2], other_depths[2])
+  three_points_fix_a_plane(first, others, other_depths)
+  equal_fractions_round_alike(
+    first.at_origin, first.denominator, second.at_origin, second.denominator,
+  )
+  equal_fractions_round_alike(first.per_x, first.denominator, second.per_x, second.denominator)
+  equal_fractions_round_alike(first.per_y, first.denominator, second.per_y, second.denominator)
+}

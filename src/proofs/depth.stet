@@ -164,3 +164,30 @@ proof fn wrapping_is_undone(plane: Plane, at_origin: Int, per_x: Int, per_y: Int
 
   claim plane.value_at(x, y) == at_origin + per_x * x + per_y * y
 }
+
+spec fn ExactPlane.passes_through(self, at: Point, depth: Int) -> Bool {
+  units_per_step * depth * @denominator
+    == units_per_step * @at_origin + @per_x * at.x + @per_y * at.y
+}
+
+proof fn a_point_on_the_plane(corners: [Point; 3], depths: [Depth; 3], at: Point, depth: Depth) {
+  require is_on_plane(corners, depths, at, depth)
+
+  claim exact_plane(corners, depths).passes_through(at, depth)
+}
+
+proof fn three_points_fix_a_plane(plane: ExactPlane, corners: [Point; 3], depths: [Depth; 3]) {
+  require plane.passes_through(corners[0], depths[0]), plane.passes_through(corners[1], depths[1])
+  require plane.passes_through(corners[2], depths[2])
+
+  spec other = exact_plane(corners, depths)
+  claim plane.per_x * other.denominator == other.per_x * plane.denominator
+  claim plane.per_y * other.denominator == other.per_y * plane.denominator
+  claim plane.at_origin * other.denominator == other.at_origin * plane.denominator
+}
+
+proof fn equal_fractions_round_alike(a: Int, a_denominator: Int, b: Int, b_denominator: Int) {
+  require a_denominator > 0, b_denominator > 0, a * b_denominator == b * a_denominator
+
+  claim rounded_up(a, a_denominator) == rounded_up(b, b_denominator)
+}
