@@ -86,6 +86,9 @@ pub spec fn Mask.has(self, pixel: Int, k: Int) -> Bool {
 }
 
 pub inline fn Mask.of_pixel(self, pixel: Int) -> u8 {
+  require 0 <= pixel < tile_pixels
+  claim never panics
+
   u8.wrap(@halves[pixel >> 3] >> (8 * (pixel & 7)))
 }
 
