@@ -1,12 +1,15 @@
 // A square of 8 by 8 tiles. A draw finishes one bin at a time, so the samples that it paints stay
 // in the processor's cache, and each tile is packed only once.
 
-import ./depth { cleared_depths }
+part proofs/bin
+
+import ./depth { cleared_depth, cleared_depths }
 import ./grid {
-  Color, Mask, Rect, TileSamples, all_samples, full_tile_bytes, no_samples, samples_per_pixel,
-  select, splat, tile_pixels, tile_side,
+  Color, Mask, Rect, Sample, steps_per_pixel, x_in_tile, y_in_tile, TileSamples, all_samples,
+  full_tile_bytes, no_samples, samples_per_pixel, select, splat, tile_pixels, tile_side,
 }
-import ./outline { PixelCoordinate }
+import ./nearest { depth_of, nearest_of }
+import ./outline { PixelCoordinate, max_coordinate }
 import ./picture { average }
 import ./tile { Tile }
 import ./traffic { Traffic }
@@ -21,13 +24,29 @@ const prefetch_distance = 4
 
 pub type Bin {
   // The target's pixels that are in this bin. It's cut short at the target's right and bottom.
-  area: Rect,
+  pub readonly area: Rect,
 
   // This is empty until a draw reaches the bin.
   slots: List<Slot> = [],
 
   // The depths of each tile that's been drawn on, in the order they were first needed.
   depths: List<TileSamples> = [],
+}
+  claim is_bin_area(@area)
+  claim @slots.size == 0 or @slots.size == tiles_per_bin
+
+  // No two tiles share their depths.
+  claim every i, slot in @slots {
+    if slot.depths_at is some(at) {
+      at < @depths.size and every j, other in @slots { j == i or other.depths_at != slot.depths_at }
+    }
+  }
+
+pub spec fn is_bin_area(area: Rect) -> Bool {
+  area.left % bin_side == 0
+    and area.top % bin_side == 0
+    and 0 <= area.left < area.right <= min(area.left + bin_side, max_coordinate)
+    and 0 <= area.top < area.bottom <= min(area.top + bin_side, max_coordinate)
 }
 
 // `depths_at` is the tile's position in `depths`, or none while its depths are cleared.
@@ -47,7 +66,27 @@ type OpenTile {
   samples: TileSamples = [splat(0); tile_pixels],
 }
 
-pub fn Bin.new(area: Rect) -> Bin { Bin { area } }
+// `positions` says where each of the bin's tiles is in `list`.
+type OpenTiles {
+  list: List<OpenTile> = [],
+  positions: [u8?; tiles_per_bin] = [none; tiles_per_bin],
+}
+
+pub spec fn Bin.color(self, background: Color, at: Sample) -> Color {
+  slot = @slots.get(tile_number(at.x, at.y)) else return background
+  slot.colors.color(background, at.pixel(), at.k)
+}
+
+pub spec fn Bin.depth(self, at: Sample) -> Int {
+  slot = @slots.get(tile_number(at.x, at.y)) else return cleared_depth
+  if slot.depths_at is some(position) { @depths[position][at.pixel()][at.k] } else { cleared_depth }
+}
+
+pub fn Bin.new(area: Rect) -> Bin {
+  proved require is_bin_area(area)
+
+  Bin { area }
+}
 
 // Returns the bin without copying it, and leaves a cleared one in its place.
 pub fn Bin.move_out(edit self) -> Bin { replace(edit self, Bin(@area)) }
@@ -63,6 +102,8 @@ pub fn Bin.tile_at(self, x: Size, y: Size) -> read Tile {
 }
 
 inline fn tile_number(x: Size, y: Size) -> Int {
+  claim 0 <= result < tiles_per_bin
+
   y % bin_side / tile_side * tiles_across + x % bin_side / tile_side
 }
 
@@ -74,57 +115,193 @@ pub simd fn Bin.draw(
   background: Color,
   shade: pure fn(Fragment) -> Color,
 ) -> Traffic {
+  claim every at: Sample {
+    if @area.has(at.x, at.y) {
+      if nearest_of(triangles, queue, at) is some(hit) and hit.depth < (old self).depth(at) {
+        @depth(at) == hit.depth and @color(background, at) == shade(hit.fragment(at))
+      } else {
+        @depth(at) == (old self).depth(at)
+          and @color(background, at) == (old self).color(background, at)
+      }
+    }
+  }
+
   @slots.grow_to(tiles_per_bin, Slot {})
-  var open_tiles = List<OpenTile>(), open_at: [u8?; tiles_per_bin] = [none; tiles_per_bin]
-  open_tiles.reserve(tiles_per_bin)
+  var open = OpenTiles {}
+  open.list.reserve(tiles_per_bin)
+
+  spec before = self
+  prove every at: Sample {
+    @depth(at) == (old self).depth(at)
+      and @color(background, at) == (old self).color(background, at)
+  }
 
   for position, number in queue {
+    invariant open.belongs_to(self), @has_colors_of(before)
+    invariant every at: Sample {
+      if @area.has(at.x, at.y) {
+        if nearest_of(triangles, queue[..position], at) is some(hit)
+            and hit.depth < before.depth(at) {
+          @depth(at) == hit.depth and open.color(at) == some(shade(hit.fragment(at)))
+        } else {
+          @depth(at) == before.depth(at) and open.color(at) is none
+        }
+      }
+    }
+
     // A triangle straddles cache lines, and the start of the next one is in the last of them.
     if queue.get(position + prefetch_distance) is some(later) {
       triangles.prefetch(later)
       triangles.prefetch(later + 1)
     }
 
-    Prepared { outline, plane, color } = triangles[number] else panic("queued an empty triangle")
-    if outline.misses(@area) { continue }
+    triangle = triangles[number] else panic("queued an empty triangle")
+    @draw_triangle(edit open, triangle, (x, y) => shade(Fragment {
+      triangle: number,
+      color: triangle.color,
+      x,
+      y,
+    }))
+  }
 
-    outline.bounds.intersection(@area).each_tile((left, top) => {
-      covered = outline.coverage(left, top).intersection(@visible_samples(left, top))
-      if covered.is_empty() { return }
+  @close_all(open, background)
+}
 
-      at = open_at[tile_number(left, top)] else u8(open_tiles.size)
-      if at == open_tiles.size {
-        open_at[tile_number(left, top)] = at
-        open_tiles.push(@open(left, top))
+inline fn Bin.draw_triangle(
+  edit self,
+  edit open: OpenTiles,
+  triangle: Prepared,
+  color_at: fn(Int, Int) -> Color,
+) {
+  proved require open.belongs_to(self)
+  claim open.belongs_to(self), @has_colors_of(old self)
+  claim every at: Sample {
+    if @area.has(at.x, at.y) {
+      if (old self).lets_in(triangle, at) {
+        @depth(at) == depth_of(triangle, at) and open.color(at) == some(color_at(at.x, at.y))
+      } else {
+        @depth(at) == (old self).depth(at) and open.color(at) == (old open).color(at)
       }
+    }
+  }
 
-      edit open = open_tiles[at]
-      nearer = plane.test_and_store(left, top, covered, edit @depths[open.depths_at])
-      open.paint(nearer, (x, y) => shade(Fragment { triangle: number, color, x, y }))
-    })
+  if triangle.outline.misses(@area) { return }
+  triangle.outline.bounds.intersection(@area).each_tile((left, top) => {
+    invariant open.belongs_to(self), @has_colors_of(old self)
+    invariant every at: Sample {
+      if @area.has(at.x, at.y) {
+        if at.is_before_tile(left, top) and (old self).lets_in(triangle, at) {
+          @depth(at) == depth_of(triangle, at) and open.color(at) == some(color_at(at.x, at.y))
+        } else {
+          @depth(at) == (old self).depth(at) and open.color(at) == (old open).color(at)
+        }
+      }
+    }
+
+    @draw_in_tile(edit open, triangle, left, top, color_at)
+  })
+}
+
+inline fn Bin.draw_in_tile(
+  edit self,
+  edit open: OpenTiles,
+  triangle: Prepared,
+  left: PixelCoordinate,
+  top: PixelCoordinate,
+  color_at: fn(Int, Int) -> Color,
+) {
+  proved require open.belongs_to(self), @has_tile(left, top)
+  claim open.belongs_to(self), @has_colors_of(old self)
+  claim every at: Sample {
+    if @area.has(at.x, at.y) {
+      if at.is_in_tile(left, top) and (old self).lets_in(triangle, at) {
+        @depth(at) == depth_of(triangle, at) and open.color(at) == some(color_at(at.x, at.y))
+      } else {
+        @depth(at) == (old self).depth(at) and open.color(at) == (old open).color(at)
+      }
+    }
+  }
+
+  proof samples_of_a_tile(self, left, top)
+  covered = triangle.outline.coverage(left, top).intersection(@visible_samples(left, top))
+  prove every at: Sample {
+    if @area.has(at.x, at.y) and at.is_in_tile(left, top) {
+      covered.has(at.pixel(), at.k) == triangle.outline.covers_sample(at)
+    }
+  }
+
+  if covered.is_empty() { return }
+
+  position = @open(edit open, left, top)
+  edit tile = open.list[position]
+  nearer = triangle.plane.test_and_store(left, top, covered, edit @depths[tile.depths_at])
+  tile.paint(nearer, color_at)
+}
+
+// Returns the tile's position in `open`, and first adds it if it isn't there.
+inline fn Bin.open(
+  edit self,
+  edit open: OpenTiles,
+  left: PixelCoordinate,
+  top: PixelCoordinate,
+) -> u8 {
+  proved require open.belongs_to(self), @has_tile(left, top)
+  claim open.belongs_to(self), @has_colors_of(old self)
+  claim open.positions[tile_number(left, top)] == some(result)
+  claim open.list[result].left == left, open.list[result].top == top
+  claim every at: Sample {
+    @depth(at) == (old self).depth(at) and open.color(at) == (old open).color(at)
+  }
+
+  number = tile_number(left, top)
+  if open.positions[number] is some(position) { return position }
+
+  was_drawn_on = @slots[number].depths_at is not none
+  depths_at = @slots[number].depths_at else u8(@depths.size)
+  if not was_drawn_on {
+    @depths.push(cleared_depths)
+    @slots[number].depths_at = depths_at
+  }
+
+  position = u8(open.list.size)
+  open.positions[number] = position
+  open.list.push(OpenTile { left, top, depths_at, was_drawn_on })
+  position
+}
+
+inline fn Bin.close_all(edit self, take open: OpenTiles, background: Color) -> Traffic {
+  proved require open.belongs_to(self)
+  claim every at: Sample {
+    if @area.has(at.x, at.y) {
+      @depth(at) == (old self).depth(at)
+        and @color(background, at) == ((old open).color(at) else (old self).color(background, at))
+    }
   }
 
   var traffic = Traffic {}
-  for edit open in open_tiles {
-    visible = @visible_samples(open.left, open.top)
-    traffic.add(
-      open.close(edit @slots[tile_number(open.left, open.top)].colors, visible, background)
-    )
+  for position, edit tile in open.list {
+    invariant @slots.size == tiles_per_bin
+    invariant every number, slot in @slots { slot.depths_at == (old @slots)[number].depths_at }
+    invariant every i in position..open.list.size { identical(open.list[i], (old open).list[i]) }
+    invariant every at: Sample {
+      if @area.has(at.x, at.y) {
+        is_closed = (old open).positions[tile_number(at.x, at.y)] is some(i) and i < position
+        @color(background, at)
+          == if is_closed and (old open).color(at) is some(color) {
+            color
+          } else {
+            (old self).color(background, at)
+          }
+      }
+    }
+
+    proof samples_of_a_tile(old self, tile.left, tile.top)
+    visible = @visible_samples(tile.left, tile.top)
+    edit colors = @slots[tile_number(tile.left, tile.top)].colors
+    traffic.add(tile.close(edit colors, visible, background))
   }
 
   traffic
-}
-
-inline fn Bin.open(edit self, left: PixelCoordinate, top: PixelCoordinate) -> OpenTile {
-  edit slot = @slots[tile_number(left, top)]
-  was_drawn_on = slot.depths_at is not none
-  depths_at = slot.depths_at else u8(@depths.size)
-  if not was_drawn_on {
-    slot.depths_at = depths_at
-    @depths.push(cleared_depths)
-  }
-
-  OpenTile { left, top, depths_at, was_drawn_on }
 }
 
 inline fn OpenTile.paint(edit self, mask: Mask, color_at: fn(Int, Int) -> Color) {

@@ -15,7 +15,7 @@ pub const max_depth = 1 << 24
 pub type Depth = Int where 0 <= it <= max_depth
 
 // A cleared sample is behind every triangle, even one at the greatest depth.
-const cleared_depth: u32 = max_depth + 1
+pub const cleared_depth: u32 = max_depth + 1
 pub const cleared_depths: TileSamples = [splat(cleared_depth); tile_pixels]
 
 // A depth takes 25 bits, which leaves this many of a word for its fraction.

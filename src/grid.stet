@@ -38,6 +38,22 @@ pub spec data Sample { x: Size, y: Size, k: Int } where 0 <= k < samples_per_pix
 pub spec fn Sample.x_in_steps(self) -> Int { @x * steps_per_pixel + sample_x[@k] }
 pub spec fn Sample.y_in_steps(self) -> Int { @y * steps_per_pixel + sample_y[@k] }
 
+// The number of the sample's pixel in its tile.
+pub spec fn Sample.pixel(self) -> Int {
+  claim 0 <= result < tile_pixels
+
+  @y % tile_side * tile_side + @x % tile_side
+}
+
+pub spec fn Sample.is_in_tile(self, left: Int, top: Int) -> Bool {
+  left <= @x < left + tile_side and top <= @y < top + tile_side
+}
+
+// Whether the sample's tile comes before this one, going row by row.
+pub spec fn Sample.is_before_tile(self, left: Int, top: Int) -> Bool {
+  @y < top or @y < top + tile_side and @x < left
+}
+
 // Four 8-bit channels, as in 0xRRGGBBAA. They're all treated alike, so any other order works too.
 pub type Color = u32
 

@@ -1,0 +1,33 @@
+// Which triangle a sample should show. This is only for claims, and knows nothing of tiles or bins.
+
+import ./grid { Color, Sample }
+import ./triangle { Fragment, Prepared }
+
+// A triangle that covers a sample, and its depth there.
+pub spec data Hit { triangle: Size, color: Color, depth: Int }
+
+pub spec fn Hit.fragment(self, at: Sample) -> Fragment {
+  Fragment { triangle: @triangle, color: @color, x: at.x, y: at.y }
+}
+
+pub spec fn depth_of(triangle: Prepared, at: Sample) -> Int {
+  triangle.plane.depth_at(at.x_in_steps(), at.y_in_steps())
+}
+
+pub spec fn hit(triangles: [Prepared?], number: Int, at: Sample) -> Hit? {
+  if not (0 <= number < triangles.size and number < 1 << 56) { return none }
+  triangle = try triangles[number]
+  if not triangle.outline.covers_sample(at) { return none }
+  Hit { triangle: number, color: triangle.color, depth: depth_of(triangle, at) }
+}
+
+pub spec fn nearer(earlier: Hit?, later: Hit?) -> Hit? {
+  first = earlier else return later
+  if later is some(second) and second.depth < first.depth { later } else { earlier }
+}
+
+// The nearest of the triangles with these numbers, or the first of those that tie.
+pub spec fn nearest_of(triangles: [Prepared?], numbers: [Int], at: Sample) -> Hit? {
+  last = numbers.last() else return none
+  nearer(nearest_of(triangles, numbers[..numbers.size - 1], at), hit(triangles, last, at))
+}

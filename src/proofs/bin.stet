@@ -1,0 +1,58 @@
+// How a draw's open tiles line up with a bin's slots, and a tile's samples with the target's.
+
+part of bin
+
+spec fn OpenTile.number(self) -> Int { tile_number(@left, @top) }
+
+spec fn Bin.has_tile(self, left: Int, top: Int) -> Bool {
+  @area.has(left, top) and left % tile_side == 0 and top % tile_side == 0
+}
+
+// `positions` and `list` agree with each other, and with the bin.
+spec fn OpenTiles.belongs_to(self, bin: Bin) -> Bool {
+  bin.slots.size == tiles_per_bin
+    and (every number in 0..tiles_per_bin {
+      if @positions[number] is some(i) { i < @list.size and @list[i].number() == number }
+    })
+    and every i, tile in @list {
+      bin.has_tile(tile.left, tile.top)
+        and @positions[tile.number()] is some(position)
+        and position == i
+        and bin.slots[tile.number()].depths_at == some(tile.depths_at)
+    }
+}
+
+// The color that the draw has given a sample so far.
+spec fn OpenTiles.color(self, at: Sample) -> Color? {
+  tile = try @list.get(try @positions[tile_number(at.x, at.y)])
+  if tile.painted.has(at.pixel(), at.k) { tile.samples[at.pixel()][at.k] } else { none }
+}
+
+spec fn Bin.has_colors_of(self, other: Bin) -> Bool {
+  @slots.size == other.slots.size
+    and every number, slot in @slots { identical(slot.colors, other.slots[number].colors) }
+}
+
+proof fn samples_of_a_tile(bin: Bin, left: PixelCoordinate, top: PixelCoordinate) {
+  require bin.has_tile(left, top)
+
+  claim every at: Sample {
+    if bin.area.has(at.x, at.y) {
+      (tile_number(at.x, at.y) == tile_number(left, top)) == at.is_in_tile(left, top)
+    }
+  }
+
+  claim every at: Sample {
+    if at.is_in_tile(left, top) {
+      left + at.pixel() % tile_side == at.x
+        and top + at.pixel() / tile_side == at.y
+        and left * steps_per_pixel + x_in_tile(at.pixel(), at.k) == at.x_in_steps()
+        and top * steps_per_pixel + y_in_tile(at.pixel(), at.k) == at.y_in_steps()
+    }
+  }
+}
+
+// Whether the triangle passes the depth test at a sample.
+spec fn Bin.lets_in(self, triangle: Prepared, at: Sample) -> Bool {
+  triangle.outline.covers_sample(at) and depth_of(triangle, at) < @depth(at)
+}
