@@ -3,9 +3,12 @@
 
 pub module
 
+part src/proofs/target
+
 import parallel
 import ./src/bin { Bin, bin_side }
-import ./src/grid { Rect, samples_per_pixel }
+import ./src/grid { Rect, Sample, samples_per_pixel }
+import ./src/nearest { Stored, nearest_of }
 import ./src/outline { max_coordinate }
 import ./src/picture
 import ./src/tile { Tile }
@@ -39,17 +42,38 @@ pub type Target {
   // Row by row.
   bins: List<Bin>,
 }
+  claim has_a_bin_for_each_pixel(@width, @height, @bins)
+
+// The color and the depth that the target has for a sample, in whatever form its tile is.
+spec fn Target.stored(self, at: Sample) -> Stored {
+  require @area().has(at.x, at.y)
+
+  @bins[bin_number(@width, at.x, at.y)].stored(@background, at)
+}
+
+// Each sample is what it would be if they were all stored separately.
+spec fn Target.is_drawn_from(
+  self,
+  before: Target,
+  triangles: [Prepared?],
+  shade: fn(Fragment) -> Color,
+) -> Bool {
+  @area() == before.area() and @background == before.background and every at: Sample {
+    if @area().has(at.x, at.y) {
+      @stored(at) == before.stored(at)
+        .after_draw(nearest_of(triangles, range_list(0, triangles.size), at), at, shade)
+    }
+  }
+}
 
 // Returns a target that's cleared to `background`.
 pub fn Target.new(width: Side, height: Side, background: Color) -> Target {
-  var bins = List<Bin>()
-  for top in 0..height by bin_side {
-    for left in 0..width by bin_side {
-      (right, bottom) = (min(left + bin_side, width), min(top + bin_side, height))
-      bins.push(Bin(Rect { left, top, right, bottom }))
-    }
-  }
+  across = width.ceil_div(bin_side)
+  bins = List.filled_by(across * height.ceil_div(bin_side), number => {
+    Bin(bin_area(width, height, number % across * bin_side, number / across * bin_side))
+  })
 
+  proof bins_run_row_by_row(width, height)
   Target { width, height, background, bins }
 }
 
@@ -65,6 +89,9 @@ pub fn Target.clear(edit self, background: Color) {
 // Returns the bytes that moved. Each tile is loaded at most once and stored at most once.
 pub fn Target.draw(edit self, triangles: [Triangle]) -> Traffic fails BadVertex {
   claim if fails { identical(self, old self) }
+  claim if succeeds {
+    @is_drawn_from(old self, prepare_all(triangles), fragment => fragment.color)
+  }
 
   @draw_shaded(triangles, fragment => fragment.color)
 }
@@ -77,30 +104,125 @@ pub fn Target.draw_shaded(
   shade: pure fn(Fragment) -> Color,
 ) -> Traffic fails BadVertex {
   claim if fails { identical(self, old self) }
+  claim if succeeds { @is_drawn_from(old self, prepare_all(triangles), shade) }
 
   check_vertices(triangles)
-  prepared = if triangles.size < min_parallel_triangles {
+  @draw_prepared(prepare_all(triangles), shade)
+}
+
+fn prepare_all(triangles: [Triangle]) -> List<Prepared?> {
+  claim result.size == triangles.size
+  claim every i, triangle in triangles { identical(result[i], prepare(triangle)) }
+
+  if triangles.size < min_parallel_triangles {
     triangles.map(prepare)
   } else {
     parallel.map(triangles, prepare)
   }
+}
+
+inline fn Target.draw_prepared(
+  edit self,
+  triangles: [Prepared?],
+  shade: pure fn(Fragment) -> Color,
+) -> Traffic {
+  claim @is_drawn_from(old self, triangles, shade)
 
   // The bins move into their jobs and back, so that a small draw doesn't visit the whole target.
-  var jobs = List<Job>()
-  for number, queue in take @sort_into_bins(prepared) {
-    jobs.push(Job { number, queue, bin: @bins[number].move_out() })
+  queues = @sort_into_bins(triangles)
+  spec sorted = queues
+  var jobs = take_out(edit @bins, queues)
+  run(edit jobs, triangles, @background, shade)
+  traffic = put_back(edit @bins, jobs)
+  prove every number, each in @bins {
+    if sorted.get(number) is some(queue) {
+      each.is_drawn_from((old @bins)[number], triangles, queue, @background, shade)
+    } else {
+      identical(each, (old @bins)[number])
+    }
   }
 
-  jobs.parallel_chunks(jobs_per_batch, (_, edit batch) => {
-    for edit job in batch {
-      job.traffic = job.bin.draw(prepared, job.queue, @background, shade)
+  prove every number, each in @bins { each.area == (old @bins)[number].area }
+  proof each_sample_is_in_its_bin(@width, @height, old @bins)
+  traffic
+}
+
+inline fn run(
+  edit jobs: [Job],
+  triangles: [Prepared?],
+  background: Color,
+  shade: pure fn(Fragment) -> Color,
+) {
+  claim every i, job in jobs { job.is_done((old jobs)[i], triangles, background, shade) }
+
+  jobs.parallel_chunks(jobs_per_batch, (start, edit batch) => {
+    invariant every i, job in jobs {
+      if i < start {
+        job.is_done((old jobs)[i], triangles, background, shade)
+      } else {
+        identical(job, (old jobs)[i])
+      }
+    }
+
+    spec waiting = batch
+    for position, edit job in batch {
+      invariant every i, each in batch {
+        if i < position {
+          each.is_done(waiting[i], triangles, background, shade)
+        } else {
+          identical(each, waiting[i])
+        }
+      }
+
+      job.traffic = job.bin.draw(triangles, job.queue, background, shade)
     }
   })
+}
+
+// Makes a job for each queue, and moves its bin into it.
+fn take_out(edit bins: [Bin], take queues: Queues) -> List<Job> {
+  claim bins.size == (old bins).size
+  claim are_taken_from(result, old bins, bins, old queues)
+  claim every number, _ in old queues {
+    any job in result { job.number == number }
+  }
+
+  var jobs = List<Job>()
+  for number, queue in take queues {
+    invariant are_taken_from(jobs, old bins, bins, old queues)
+    invariant jobs.size <= (old queues).size,
+      every i, job in jobs { job.number == (old queues).entry_list()[i].key }
+
+    jobs.push(Job { number, queue, bin: bins[number].move_out() })
+  }
+
+  jobs
+}
+
+// Returns each job's bin to its place, and adds up their traffic.
+fn put_back(edit bins: [Bin], take jobs: List<Job>) -> Traffic {
+  proved require jobs.all_distinct(job => job.number)
+  claim every job in old jobs {
+    0 <= job.number < bins.size and identical(bins[job.number], job.bin)
+  }
+
+  claim every number, each in bins {
+    identical(each, (old bins)[number]) or any other in old jobs { other.number == number }
+  }
 
   var total = Traffic {}
-  for job in take jobs {
+  for position, job in take jobs {
+    invariant every i in 0..position {
+      0 <= (old jobs)[i].number < bins.size
+        and identical(bins[(old jobs)[i].number], (old jobs)[i].bin)
+    }
+
+    invariant every number, each in bins {
+      identical(each, (old bins)[number]) or any other in old jobs { other.number == number }
+    }
+
     total.add(job.traffic)
-    @bins[job.number] = take job.bin
+    bins[job.number] = take job.bin
   }
 
   total
@@ -113,21 +235,65 @@ const jobs_per_batch = 4
 // One bin's share of a draw.
 type Job { number: Int, bin: Bin, queue: List<Size>, traffic: Traffic = Traffic {} }
 
-// Lists the triangles that may reach each bin, in the order they're to be drawn.
-fn Target.sort_into_bins(self, triangles: [Prepared?]) -> Map<Int, List<Size>> {
-  var queues = Map<Int, List<Size>>()
-  for number, each in triangles {
-    prepared = each else continue
-    bounds = prepared.outline.bounds.intersection(@area())
-    if bounds.is_empty() { continue }
-    for y in (bounds.top & -bin_side)..bounds.bottom by bin_side {
-      for x in (bounds.left & -bin_side)..bounds.right by bin_side {
-        queues.get_or_insert(@bin_number(x, y), []).push(number)
-      }
+// The numbers of the triangles that may reach each bin, in the order they're to be drawn.
+type Queues = Map<Int, List<Size>>
+
+fn Target.sort_into_bins(self, triangles: [Prepared?]) -> Queues {
+  // The triangles that a queue leaves out would have changed nothing.
+  claim every at: Sample {
+    if @area().has(at.x, at.y) {
+      nearest_of(triangles, queue_of(result, @width, at), at)
+        == nearest_of(triangles, range_list(0, triangles.size), at)
     }
   }
 
+  var queues = Queues()
+  for number, each in triangles {
+    invariant every at: Sample {
+      if @area().has(at.x, at.y) {
+        nearest_of(triangles, queue_of(queues, @width, at), at)
+          == nearest_of(triangles, range_list(0, number), at)
+      }
+    }
+
+    proof one_more_triangle(triangles, number)
+    prepared = each else continue
+    bounds = prepared.outline.bounds.intersection(@area())
+    if not bounds.is_empty() { enqueue(edit queues, @width, bounds, number) }
+  }
+
   queues
+}
+
+// Adds a triangle's number to the queue of each bin that `bounds` reaches.
+inline fn enqueue(edit queues: Queues, width: Side, bounds: Rect, number: Size) {
+  proved require 0 <= bounds.left < bounds.right <= width,
+    0 <= bounds.top < bounds.bottom <= max_coordinate
+  claim every at: Sample {
+    if at.x < width {
+      is_queued(old queues, queues, width, number, at, reaches_bin_of(bounds, at))
+    }
+  }
+
+  for y in (bounds.top & -bin_side)..bounds.bottom by bin_side {
+    invariant every at: Sample {
+      if at.x < width {
+        is_queued(old queues, queues, width, number, at, reaches_bin_of(bounds, at) and at.y < y)
+      }
+    }
+
+    for x in (bounds.left & -bin_side)..bounds.right by bin_side {
+      invariant every at: Sample {
+        is_done = at.y < y or at.y < y + bin_side and at.x < x
+        if at.x < width {
+          is_queued(old queues, queues, width, number, at, reaches_bin_of(bounds, at) and is_done)
+        }
+      }
+
+      proof each_bin_has_its_own_number(width, x, y)
+      queues.get_or_insert(bin_number(width, x, y), []).push(number)
+    }
+  }
 }
 
 // Returns the picture, in which each pixel is the average of its eight samples.
@@ -135,7 +301,7 @@ pub fn Target.resolve(self) -> Picture {
   var pixels = List.filled(@width * @height, Color(0))
   pixels.parallel_chunks(@width * bin_side, (start, edit band) => {
     for x in 0..@width by bin_side {
-      @bins[@bin_number(x, start / @width)].resolve(@background, @width, edit band)
+      @bins[bin_number(@width, x, start / @width)].resolve(@background, @width, edit band)
     }
   })
 
@@ -162,8 +328,16 @@ pub fn Target.samples_at(self, x: Int, y: Int) -> [Color; samples_per_pixel] {
 
 fn Target.area(self) -> Rect { Rect { left: 0, top: 0, right: @width, bottom: @height } }
 
-fn Target.tile_at(self, x: Size, y: Size) -> read Tile { @bins[@bin_number(x, y)].tile_at(x, y) }
+fn Target.tile_at(self, x: Size, y: Size) -> read Tile {
+  @bins[bin_number(@width, x, y)].tile_at(x, y)
+}
 
-fn Target.bin_number(self, x: Size, y: Size) -> Int {
-  y / bin_side * @width.ceil_div(bin_side) + x / bin_side
+fn bin_number(width: Side, x: Size, y: Size) -> Int {
+  y / bin_side * width.ceil_div(bin_side) + x / bin_side
+}
+
+// The pixels of the bin that has (x, y).
+fn bin_area(width: Side, height: Side, x: Size, y: Size) -> Rect {
+  (left, top) = (x / bin_side * bin_side, y / bin_side * bin_side)
+  Rect { left, top, right: min(left + bin_side, width), bottom: min(top + bin_side, height) }
 }

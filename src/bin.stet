@@ -8,7 +8,7 @@ import ./grid {
   Color, Mask, Rect, Sample, steps_per_pixel, x_in_tile, y_in_tile, TileSamples, all_samples,
   full_tile_bytes, no_samples, samples_per_pixel, select, splat, tile_pixels, tile_side,
 }
-import ./nearest { depth_of, nearest_of }
+import ./nearest { Stored, depth_of, nearest_of }
 import ./outline { PixelCoordinate, max_coordinate }
 import ./picture { average }
 import ./tile { Tile }
@@ -72,12 +72,16 @@ type OpenTiles {
   positions: [u8?; tiles_per_bin] = [none; tiles_per_bin],
 }
 
-pub spec fn Bin.color(self, background: Color, at: Sample) -> Color {
+pub spec fn Bin.stored(self, background: Color, at: Sample) -> Stored {
+  Stored { color: @color(background, at), depth: @depth(at) }
+}
+
+spec fn Bin.color(self, background: Color, at: Sample) -> Color {
   slot = @slots.get(tile_number(at.x, at.y)) else return background
   slot.colors.color(background, at.pixel(), at.k)
 }
 
-pub spec fn Bin.depth(self, at: Sample) -> Int {
+spec fn Bin.depth(self, at: Sample) -> Int {
   slot = @slots.get(tile_number(at.x, at.y)) else return cleared_depth
   if slot.depths_at is some(position) { @depths[position][at.pixel()][at.k] } else { cleared_depth }
 }
@@ -107,6 +111,23 @@ inline fn tile_number(x: Size, y: Size) -> Int {
   y % bin_side / tile_side * tiles_across + x % bin_side / tile_side
 }
 
+// Each sample shows the nearest triangle in the queue, if that's nearer than what it had before.
+pub spec fn Bin.is_drawn_from(
+  self,
+  before: Bin,
+  triangles: [Prepared?],
+  queue: [Size],
+  background: Color,
+  shade: fn(Fragment) -> Color,
+) -> Bool {
+  @area == before.area and every at: Sample {
+    if @area.has(at.x, at.y) {
+      @stored(background, at)
+        == before.stored(background, at).after_draw(nearest_of(triangles, queue, at), at, shade)
+    }
+  }
+}
+
 // Draws the triangles whose numbers are in `queue`.
 pub simd fn Bin.draw(
   edit self,
@@ -115,16 +136,7 @@ pub simd fn Bin.draw(
   background: Color,
   shade: pure fn(Fragment) -> Color,
 ) -> Traffic {
-  claim every at: Sample {
-    if @area.has(at.x, at.y) {
-      if nearest_of(triangles, queue, at) is some(hit) and hit.depth < (old self).depth(at) {
-        @depth(at) == hit.depth and @color(background, at) == shade(hit.fragment(at))
-      } else {
-        @depth(at) == (old self).depth(at)
-          and @color(background, at) == (old self).color(background, at)
-      }
-    }
-  }
+  claim @is_drawn_from(old self, triangles, queue, background, shade)
 
   @slots.grow_to(tiles_per_bin, Slot {})
   var open = OpenTiles {}

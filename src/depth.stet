@@ -46,7 +46,7 @@ pub fn Plane.new(corners: [Point; 3], depths: [Depth; 3]) -> Plane {
 }
 
 inline fn fixed_point(numerator: i128, denominator: Int) -> u64 {
-  proved require denominator != 0
+  require denominator != 0
   claim result == rounded_up(numerator * denominator.sign(), denominator.abs()).floor_mod(1 << 64)
 
   scaled = numerator * (denominator.sign() * (1 << fraction_bits))

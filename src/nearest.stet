@@ -31,3 +31,20 @@ pub spec fn nearest_of(triangles: [Prepared?], numbers: [Int], at: Sample) -> Hi
   last = numbers.last() else return none
   nearer(nearest_of(triangles, numbers[..numbers.size - 1], at), hit(triangles, last, at))
 }
+
+// What a sample would hold if each were stored separately.
+pub spec data Stored { color: Color, depth: Int }
+
+// A sample is shaded by a draw's nearest triangle, if that's strictly nearer than what it had.
+pub spec fn Stored.after_draw(
+  self,
+  nearest: Hit?,
+  at: Sample,
+  shade: fn(Fragment) -> Color,
+) -> Stored {
+  if nearest is some(won) and won.depth < @depth {
+    Stored { color: shade(won.fragment(at)), depth: won.depth }
+  } else {
+    self
+  }
+}

@@ -1,0 +1,115 @@
+// How a target's pixels are shared among its bins, and a draw's triangles among their queues.
+
+part of multisample
+
+spec fn has_a_bin_for_each_pixel(width: Side, height: Side, bins: [Bin]) -> Bool {
+  every y in 0..height {
+    every x in 0..width {
+      0 <= bin_number(width, x, y) < bins.size
+        and bins[bin_number(width, x, y)].area == bin_area(width, height, x, y)
+    }
+  }
+}
+
+proof fn bins_run_row_by_row(width: Side, height: Side) {
+  spec across = width.ceil_div(bin_side)
+  claim every y in 0..height {
+    every x in 0..width {
+      number = bin_number(width, x, y)
+      0 <= number < across * height.ceil_div(bin_side)
+        and number % across == x / bin_side
+        and number / across == y / bin_side
+    }
+  }
+}
+
+proof fn each_bin_has_its_own_number(width: Side, x: Size, y: Size) {
+  require x < width
+
+  claim every at: Sample {
+    if at.x < width {
+      (bin_number(width, at.x, at.y) == bin_number(width, x, y))
+        == (at.x / bin_side == x / bin_side and at.y / bin_side == y / bin_side)
+    }
+  }
+}
+
+spec fn queue_of(queues: Queues, width: Side, at: Sample) -> [Size] {
+  queues.get(bin_number(width, at.x, at.y)) else []
+}
+
+spec fn reaches_bin_of(bounds: Rect, at: Sample) -> Bool {
+  (left, top) = (at.x / bin_side * bin_side, at.y / bin_side * bin_side)
+  left < bounds.right
+    and bounds.left < left + bin_side
+    and top < bounds.bottom
+    and bounds.top < top + bin_side
+}
+
+// The sample's queue has gained `number` if `is_added`, and otherwise it's as it was.
+spec fn is_queued(
+  before: Queues,
+  after: Queues,
+  width: Side,
+  number: Size,
+  at: Sample,
+  is_added: Bool,
+) -> Bool {
+  queue_of(after, width, at)
+    == if is_added { queue_of(before, width, at) + [number] } else { queue_of(before, width, at) }
+}
+
+proof fn one_more_triangle(triangles: [Prepared?], number: Size) {
+  claim every at: Sample {
+    nearest_of(triangles, range_list(0, number + 1), at) == nearest.nearer(
+      nearest_of(triangles, range_list(0, number), at),
+      nearest.hit(triangles, number, at),
+    )
+  }
+}
+
+// Each job has its own bin and that bin's queue, and the bins with no queue are as they were.
+spec fn are_taken_from(jobs: [Job], before: [Bin], after: [Bin], queues: Queues) -> Bool {
+  after.size == before.size
+    and jobs.all_distinct(job => job.number)
+    and (every job in jobs {
+      0 <= job.number < before.size
+        and identical(job.bin, before[job.number])
+        and queues.get(job.number) == some(job.queue)
+    })
+    and every number, each in after {
+      identical(each, before[number]) or any job in jobs { job.number == number }
+    }
+}
+
+spec fn Job.is_done(
+  self,
+  before: Job,
+  triangles: [Prepared?],
+  background: Color,
+  shade: fn(Fragment) -> Color,
+) -> Bool {
+  @number == before.number
+    and @bin.is_drawn_from(before.bin, triangles, before.queue, background, shade)
+}
+
+proof fn each_sample_is_in_its_bin(width: Side, height: Side, bins: [Bin]) {
+  require has_a_bin_for_each_pixel(width, height, bins)
+
+  claim every at: Sample {
+    number = bin_number(width, at.x, at.y)
+    if at.x < width and at.y < height {
+      0 <= number < bins.size and bins[number].area.has(at.x, at.y)
+    }
+  } by {
+    if at.x < width and at.y < height { a_pixel_is_in_its_bin(width, height, bins, at.x, at.y) }
+  }
+}
+
+proof fn a_pixel_is_in_its_bin(width: Side, height: Side, bins: [Bin], x: Size, y: Size) {
+  require has_a_bin_for_each_pixel(width, height, bins), x < width, y < height
+
+  spec number = bin_number(width, x, y)
+  claim 0 <= number < bins.size, bins[number].area == bin_area(width, height, x, y)
+  claim bins[number].area.has(x, y)
+}
