@@ -10,7 +10,7 @@ import ./src/bin { Bin, bin_side }
 import ./src/grid { Rect, Sample, samples_per_pixel }
 import ./src/nearest { Stored, nearest_of }
 import ./src/outline { max_coordinate }
-import ./src/picture
+import ./src/picture { a_pixel_has_one_index, average }
 import ./src/tile { Tile }
 import ./src/tile_map
 import ./src/traffic
@@ -298,14 +298,40 @@ inline fn enqueue(edit queues: Queues, width: Side, bounds: Rect, number: Size) 
 
 // Returns the picture, in which each pixel is the average of its eight samples.
 pub fn Target.resolve(self) -> Picture {
+  claim result.width == @width, result.height == @height
+  claim every y in 0..@height {
+    every x in 0..@width { result.pixels[y * @width + x] == average(@samples_at(x, y)) }
+  }
+
   var pixels = List.filled(@width * @height, Color(0))
   pixels.parallel_chunks(@width * bin_side, (start, edit band) => {
-    for x in 0..@width by bin_side {
-      @bins[bin_number(@width, x, start / @width)].resolve(@background, @width, edit band)
+    invariant every i in 0..min(start, pixels.size) {
+      pixels[i] == @average_at(i % @width, i / @width)
     }
+
+    proof a_band_is_whole_rows(@width, @height, start, band.size)
+    @resolve_band(start / @width, edit band)
   })
 
+  proof every_pixel_has_its_average(self, pixels)
   Picture { width: @width, height: @height, pixels }
+}
+
+// Resolves the row of bins that starts at `top`.
+inline fn Target.resolve_band(self, top: Size, edit band: [Color]) {
+  proved require top % bin_side == 0, top < @height
+  proved require every i in 0..band.size { i / @width < min(bin_side, @height - top) }
+  claim every i, color in band { color == @average_at(i % @width, top + i / @width) }
+
+  for left in 0..@width by bin_side {
+    invariant every i, color in band {
+      if i % @width < left { color == @average_at(i % @width, top + i / @width) }
+    }
+
+    proof a_pixel_is_in_its_bin(@width, @height, @bins, left, top)
+    proof a_bin_has_its_own_pixels(self, left, top)
+    @bins[bin_number(@width, left, top)].resolve(@background, @width, edit band)
+  }
 }
 
 // Returns each tile's form and size.
@@ -322,8 +348,10 @@ pub fn Target.tile_map(self) -> TileMap {
 // Returns the colors of a pixel's samples, in the order of the standard 8x pattern.
 pub fn Target.samples_at(self, x: Int, y: Int) -> [Color; samples_per_pixel] {
   require 0 <= x < @width, 0 <= y < @height
+  claim never panics
+  claim every k in 0..samples_per_pixel { result[k] == @stored(Sample { x, y, k }).color }
 
-  @tile_at(x, y).unpack(@background)[y % tile_side * tile_side + x % tile_side]
+  @bins[bin_number(@width, x, y)].samples_at(@background, x, y)
 }
 
 fn Target.area(self) -> Rect { Rect { left: 0, top: 0, right: @width, bottom: @height } }

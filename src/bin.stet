@@ -5,12 +5,13 @@ part proofs/bin
 
 import ./depth { cleared_depth, cleared_depths }
 import ./grid {
-  Color, Mask, Rect, Sample, steps_per_pixel, x_in_tile, y_in_tile, TileSamples, all_samples,
-  full_tile_bytes, no_samples, samples_per_pixel, select, splat, tile_pixels, tile_side,
+  Color, Mask, PixelSamples, Rect, Sample, steps_per_pixel, x_in_tile, y_in_tile, TileSamples,
+  all_samples, full_tile_bytes, no_samples, samples_per_pixel, select, splat, tile_pixels,
+  tile_side,
 }
 import ./nearest { Stored, depth_of, nearest_of }
 import ./outline { PixelCoordinate, max_coordinate }
-import ./picture { average }
+import ./picture { average, average_tile, copy_block }
 import ./tile { Tile }
 import ./traffic { Traffic }
 import ./triangle { Fragment, Prepared }
@@ -476,18 +477,38 @@ inline fn Bin.visible_samples(self, left: Int, top: Int) -> Mask {
   visible
 }
 
+pub fn Bin.samples_at(self, background: Color, x: Size, y: Size) -> PixelSamples {
+  claim never panics
+  claim every k in 0..samples_per_pixel { result[k] == @color(background, Sample { x, y, k }) }
+
+  @tile_at(x, y).unpack(background)[y % tile_side * tile_side + x % tile_side]
+}
+
+pub spec fn Bin.average_at(self, background: Color, x: Size, y: Size) -> Color {
+  opaque
+
+  average(@samples_at(background, x, y))
+}
+
 // Writes each pixel's average to `band`, which has the picture's rows that this bin is in.
 pub simd fn Bin.resolve(self, background: Color, width: Size, edit band: [Color]) {
-  @area.each_tile((left, top) => {
-    var averages = [Color(0); tile_pixels]
-    @tile_at(left, top)
-      .each_pixel(background, (pixel, samples) => { averages[pixel] = average(samples) })
+  proved require @area.right <= width
+  claim every i, color in band {
+    (x, y) = (i % width, @area.top + i / width)
+    color == if @area.has(x, y) { @average_at(background, x, y) } else { (old band)[i] }
+  }
 
-    for row in 0..min(tile_side, @area.bottom - top) {
-      start = (top - @area.top + row) * width + left
-      for column in 0..min(tile_side, @area.right - left) {
-        band[start + column] = averages[row * tile_side + column]
-      }
+  @area.each_tile((left, top) => {
+    invariant every i, color in band {
+      (x, y) = (i % width, @area.top + i / width)
+      is_done = y < top or y < top + tile_side and x < left
+      color
+        == if is_done and @area.has(x, y) { @average_at(background, x, y) } else { (old band)[i] }
     }
+
+    averages = average_tile(@tile_at(left, top), background)
+    proof averages_of_a_tile(self, background, left, top)
+    (columns, rows) = (min(tile_side, @area.right - left), min(tile_side, @area.bottom - top))
+    copy_block(averages, columns, rows, edit band, width, left, top - @area.top)
   })
 }

@@ -1,6 +1,7 @@
 // The finished picture, in which each pixel is the average of its samples.
 
-import ./grid { Color, PixelSamples, samples_per_pixel }
+import ./grid { Color, PixelSamples, samples_per_pixel, tile_pixels, tile_side }
+import ./tile { Tile }
 
 // The pixels run row by row, from the top left.
 pub data Picture { width: Size, height: Size, pixels: List<Color> }
@@ -10,6 +11,15 @@ pub fn Picture.at(self, x: Int, y: Int) -> Color {
   require 0 <= x < @width, 0 <= y < @height
 
   @pixels[y * @width + x]
+}
+
+pub proof fn a_pixel_has_one_index(width: Int, x: Int, y: Int) {
+  require 0 <= x < width, y >= 0
+
+  claim (y * width + x) % width == x, (y * width + x) / width == y
+  claim every i: Size {
+    if i % width == x and i / width == y { i == y * width + x }
+  }
 }
 
 type Channel = Int where 0 <= it < 4
@@ -22,6 +32,7 @@ spec fn channel_mean(samples: PixelSamples, which: Channel) -> Int {
 
 // Averages each channel to the nearest value, with halves going up.
 pub inline fn average(samples: PixelSamples) -> Color {
+  claim never panics
   claim every which in 0..4 { channel(result, which) == channel_mean(samples, which) }
 
   // Each word adds up two channels, in 16 bits each, and starts with the 4 that rounds them.
@@ -37,3 +48,59 @@ pub inline fn average(samples: PixelSamples) -> Color {
 
 expect average([0xff00_0103, 0xff00_0100, 0xff00_0100, 0xff00_0100, 0, 0, 0, 0]) == 0x8000_0100
 expect average([0xffff_ffff; 8]) == 0xffff_ffff
+
+pub inline fn average_tile(tile: Tile, background: Color) -> [Color; tile_pixels] {
+  claim every pixel, color in result { color == average(tile.unpack(background)[pixel]) }
+
+  var averages = [Color(0); tile_pixels]
+  tile.each_pixel(background, (pixel, samples) => {
+    invariant every done in 0..pixel { averages[done] == average(tile.unpack(background)[done]) }
+
+    prove samples == tile.unpack(background)[pixel]
+    averages[pixel] = average(samples)
+  })
+
+  averages
+}
+
+// Copies the first columns and rows of a tile to (left, top) in `band`, whose rows are `width`
+// long.
+pub inline fn copy_block(
+  tile: [Color; tile_pixels],
+  columns: Int,
+  rows: Int,
+  edit band: [Color],
+  width: Size,
+  left: Int,
+  top: Int,
+) {
+  proved require 0 < columns <= tile_side,
+    0 < rows <= tile_side,
+    0 <= left <= width - columns,
+    top >= 0
+  claim every i, color in band {
+    (x, y) = (i % width - left, i / width - top)
+    color
+      == if 0 <= x < columns and 0 <= y < rows { tile[y * tile_side + x] } else { (old band)[i] }
+  }
+
+  for row in 0..rows {
+    invariant every i, color in band {
+      (x, y) = (i % width - left, i / width - top)
+      color
+        == if 0 <= x < columns and 0 <= y < row { tile[y * tile_side + x] } else { (old band)[i] }
+    }
+
+    start = (top + row) * width + left
+    for column in 0..columns {
+      invariant every i, color in band {
+        (x, y) = (i % width - left, i / width - top)
+        is_done = 0 <= y < row or y == row and x < column
+        color == if 0 <= x < columns and is_done { tile[y * tile_side + x] } else { (old band)[i] }
+      }
+
+      proof a_pixel_has_one_index(width, left + column, top + row)
+      band[start + column] = tile[row * tile_side + column]
+    }
+  }
+}

@@ -249,6 +249,7 @@ inline fn Indices.look_up(self, list: [Color]) -> PixelSamples {
 }
 
 pub fn Tile.unpack(self, background: Color) -> TileSamples {
+  claim never panics
   claim every pixel in 0..tile_pixels {
     every k in 0..samples_per_pixel { result[pixel][k] == @color(background, pixel, k) }
   }

@@ -56,3 +56,19 @@ proof fn samples_of_a_tile(bin: Bin, left: PixelCoordinate, top: PixelCoordinate
 spec fn Bin.lets_in(self, triangle: Prepared, at: Sample) -> Bool {
   triangle.outline.covers_sample(at) and depth_of(triangle, at) < @depth(at)
 }
+
+proof fn averages_of_a_tile(
+  bin: Bin,
+  background: Color,
+  left: PixelCoordinate,
+  top: PixelCoordinate,
+) {
+  require bin.has_tile(left, top)
+
+  claim every y in top..top + tile_side {
+    every x in left..left + tile_side {
+      bin.average_at(background, x, y)
+        == average(bin.tile_at(left, top).unpack(background)[(y - top) * tile_side + x - left])
+    }
+  }
+}

@@ -113,3 +113,51 @@ proof fn a_pixel_is_in_its_bin(width: Side, height: Side, bins: [Bin], x: Size, 
   claim 0 <= number < bins.size, bins[number].area == bin_area(width, height, x, y)
   claim bins[number].area.has(x, y)
 }
+
+spec fn Target.average_at(self, x: Int, y: Int) -> Color {
+  opaque
+
+  if @area().has(x, y) {
+    @bins[bin_number(@width, x, y)].average_at(@background, x, y)
+  } else {
+    0
+  }
+}
+
+proof fn a_bin_has_its_own_pixels(target: Target, left: Size, top: Size) {
+  require target.area().has(left, top), left % bin_side == 0, top % bin_side == 0
+
+  spec found = target.bins[bin_number(target.width, left, top)]
+  claim every y in top..min(top + bin_side, target.height) {
+    every x in left..min(left + bin_side, target.width) {
+      target.average_at(x, y) == found.average_at(target.background, x, y)
+    }
+  }
+}
+
+proof fn a_band_is_whole_rows(width: Side, height: Side, start: Size, size: Size) {
+  require start % (width * bin_side) == 0, start < width * height
+  require size <= width * bin_side, start + size <= width * height
+
+  spec top = start / width
+  claim top % bin_side == 0, top < height
+  claim every i in 0..size { i / width < min(bin_side, height - top) }
+  claim every i in start..start + size {
+    (i - start) % width == i % width and top + (i - start) / width == i / width
+  }
+
+  a_pixel_has_one_index(width, 0, start / (width * bin_side) * bin_side)
+}
+
+proof fn every_pixel_has_its_average(target: Target, pixels: [Color]) {
+  require pixels.size == target.width * target.height
+  require every i, color in pixels {
+    color == target.average_at(i % target.width, i / target.width)
+  }
+
+  claim every y in 0..target.height {
+    every x in 0..target.width {
+      pixels[y * target.width + x] == average(target.samples_at(x, y))
+    }
+  }
+}
