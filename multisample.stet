@@ -7,6 +7,7 @@ part src/proofs/target
 
 import parallel
 import ./src/bin { Bin, bin_side }
+import ./src/depth { max_depth }
 import ./src/grid { Rect, Sample, samples_per_pixel }
 import ./src/nearest { Stored, nearest_of }
 import ./src/outline { max_coordinate }
@@ -43,12 +44,21 @@ pub type Target {
   bins: List<Bin>,
 }
   claim has_a_bin_for_each_pixel(@width, @height, @bins)
+  claim every each in @bins { each.is_compact(@background) }
 
 // The color and the depth that the target has for a sample, in whatever form its tile is.
 spec fn Target.stored(self, at: Sample) -> Stored {
   require @area().has(at.x, at.y)
 
   @bins[bin_number(@width, at.x, at.y)].stored(@background, at)
+}
+
+spec fn Target.is_cleared_to(self, background: Color) -> Bool {
+  @background == background and every at: Sample {
+    if @area().has(at.x, at.y) {
+      @stored(at).color == background and @stored(at).depth > max_depth
+    }
+  }
 }
 
 // Each sample is what it would be if they were all stored separately.
@@ -68,6 +78,8 @@ spec fn Target.is_drawn_from(
 
 // Returns a target that's cleared to `background`.
 pub fn Target.new(width: Side, height: Side, background: Color) -> Target {
+  claim result.width == width, result.height == height, result.is_cleared_to(background)
+
   across = width.ceil_div(bin_side)
   bins = List.filled_by(across * height.ceil_div(bin_side), number => {
     Bin(bin_area(width, height, number % across * bin_side, number / across * bin_side))
@@ -79,6 +91,8 @@ pub fn Target.new(width: Side, height: Side, background: Color) -> Target {
 
 // Puts every tile in the cleared form, and forgets all depths.
 pub fn Target.clear(edit self, background: Color) {
+  claim @is_cleared_to(background)
+
   @background = background
   for edit each in @bins { each.clear() }
 }
@@ -336,13 +350,48 @@ inline fn Target.resolve_band(self, top: Size, edit band: [Color]) {
 
 // Returns each tile's form and size.
 pub fn Target.tile_map(self) -> TileMap {
-  var tiles = List<TileInfo>()
-  @area().each_tile((left, top) => {
-    stored = @tile_at(left, top)
-    tiles.push(TileInfo { form: stored.form(), bytes: stored.bytes() })
-  })
+  claim result.columns == (@width + 3) / 4, result.rows == (@height + 3) / 4
+  claim every i, info in result.tiles {
+    @is_described_by(info, i % result.columns * 4, i / result.columns * 4)
+  }
 
-  TileMap { columns: @width.ceil_div(tile_side), rows: @height.ceil_div(tile_side), tiles }
+  (columns, rows) = (@width.ceil_div(tile_side), @height.ceil_div(tile_side))
+  tiles = List.filled_by(
+    columns * rows,
+    i => @describe_tile(i % columns * tile_side, i / columns * tile_side),
+  )
+  TileMap { columns, rows, tiles }
+}
+
+inline fn Target.describe_tile(self, left: Size, top: Size) -> TileInfo {
+  proved require @area().has(left, top), left % tile_side == 0, top % tile_side == 0
+  claim @is_described_by(result, left, top)
+
+  proof a_pixel_is_in_its_bin(@width, @height, @bins, left, top)
+  proof bin.each_tile_is_compact(@bins[bin_number(@width, left, top)], @background, left, top)
+  stored = @tile_at(left, top)
+  prove @has_tile(stored.unpack(@background), left, top)
+  TileInfo { form: stored.form(), bytes: stored.bytes() }
+}
+
+// Whether the tile at (left, top) has these samples. A pixel past the target's border counts as
+// having just the tile's first color.
+spec fn Target.has_tile(self, samples: grid.TileSamples, left: Int, top: Int) -> Bool {
+  every pixel in 0..16 {
+    (x, y) = (left + pixel % 4, top + pixel / 4)
+    samples[pixel] == if @area().has(x, y) { @samples_at(x, y) } else { grid.splat(samples[0][0]) }
+  }
+}
+
+// Whether `info` has the smallest form for the samples of the tile at (left, top), and its cost.
+spec fn Target.is_described_by(self, info: TileInfo, left: Int, top: Int) -> Bool {
+  opaque
+
+  any samples: grid.TileSamples {
+    @has_tile(samples, left, top)
+      and info.form.is_smallest_for(samples, @background)
+      and info.bytes == info.form.cost(samples)
+  }
 }
 
 // Returns the colors of a pixel's samples, in the order of the standard 8x pattern.

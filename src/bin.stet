@@ -12,7 +12,7 @@ import ./grid {
 import ./nearest { Stored, depth_of, nearest_of }
 import ./outline { PixelCoordinate, max_coordinate }
 import ./picture { average, average_tile, copy_block }
-import ./tile { Tile }
+import ./tile { Tile, a_cleared_tile_is_compact }
 import ./traffic { Traffic }
 import ./triangle { Fragment, Prepared }
 
@@ -87,6 +87,17 @@ spec fn Bin.depth(self, at: Sample) -> Int {
   if slot.depths_at is some(position) { @depths[position][at.pixel()][at.k] } else { cleared_depth }
 }
 
+// Whether every tile is as small as it can be.
+pub spec fn Bin.is_compact(self, background: Color) -> Bool {
+  every number, slot in @slots {
+    (left, top) = (
+      @area.left + number % tiles_across * tile_side,
+      @area.top + number / tiles_across * tile_side,
+    )
+    slot.colors.is_compact(background, @area.right - left, @area.bottom - top)
+  }
+}
+
 pub fn Bin.new(area: Rect) -> Bin {
   proved require is_bin_area(area)
 
@@ -121,12 +132,14 @@ pub spec fn Bin.is_drawn_from(
   background: Color,
   shade: fn(Fragment) -> Color,
 ) -> Bool {
-  @area == before.area and every at: Sample {
-    if @area.has(at.x, at.y) {
-      @stored(background, at)
-        == before.stored(background, at).after_draw(nearest_of(triangles, queue, at), at, shade)
+  @area == before.area
+    and (@is_compact(background) or not before.is_compact(background))
+    and every at: Sample {
+      if @area.has(at.x, at.y) {
+        @stored(background, at)
+          == before.stored(background, at).after_draw(nearest_of(triangles, queue, at), at, shade)
+      }
     }
-  }
 }
 
 // Draws the triangles whose numbers are in `queue`.
@@ -144,6 +157,8 @@ pub simd fn Bin.draw(
   open.list.reserve(tiles_per_bin)
 
   spec before = self
+  proof a_cleared_tile_is_compact(background)
+  prove if (old self).is_compact(background) { @is_compact(background) }
   prove every at: Sample {
     @depth(at) == (old self).depth(at)
       and @color(background, at) == (old self).color(background, at)
@@ -284,6 +299,7 @@ inline fn Bin.open(
 
 inline fn Bin.close_all(edit self, take open: OpenTiles, background: Color) -> Traffic {
   proved require open.belongs_to(self)
+  claim if (old self).is_compact(background) { @is_compact(background) }
   claim every at: Sample {
     if @area.has(at.x, at.y) {
       @depth(at) == (old self).depth(at)
@@ -294,6 +310,7 @@ inline fn Bin.close_all(edit self, take open: OpenTiles, background: Color) -> T
   var traffic = Traffic {}
   for position, edit tile in open.list {
     invariant @slots.size == tiles_per_bin
+    invariant if (old self).is_compact(background) { @is_compact(background) }
     invariant every number, slot in @slots { slot.depths_at == (old @slots)[number].depths_at }
     invariant every i in position..open.list.size { identical(open.list[i], (old open).list[i]) }
     invariant every at: Sample {
@@ -312,6 +329,15 @@ inline fn Bin.close_all(edit self, take open: OpenTiles, background: Color) -> T
     visible = @visible_samples(tile.left, tile.top)
     edit colors = @slots[tile_number(tile.left, tile.top)].colors
     traffic.add(tile.close(edit colors, visible, background))
+    proof if not tile.painted.is_empty() {
+      a_padded_tile_is_compact(
+        colors,
+        tile.samples,
+        background,
+        @area.right - tile.left,
+        @area.bottom - tile.top,
+      )
+    }
   }
 
   traffic
@@ -377,6 +403,14 @@ inline fn OpenTile.close(
   claim result.depth.read == uncompressed_size, result.depth.written == if stores { 512 } else { 0 }
   claim result.uncompressed_color.read == if loads { uncompressed_size } else { 0 }
   claim result.uncompressed_color.written == result.depth.written
+
+  claim if stores {
+    colors.is_smallest_for(@samples, background)
+      and colors.unpack(background) == @samples
+      and every pixel in 0..tile_pixels {
+        visible.of_pixel(pixel) != 0 or @samples[pixel] == splat(@samples[0][0])
+      }
+  }
 
   // No tile changes without being paid for.
   claim stores or identical(colors, old colors)
@@ -511,4 +545,20 @@ pub simd fn Bin.resolve(self, background: Color, width: Size, edit band: [Color]
     (columns, rows) = (min(tile_side, @area.right - left), min(tile_side, @area.bottom - top))
     copy_block(averages, columns, rows, edit band, width, left, top - @area.top)
   })
+}
+
+pub proof fn each_tile_is_compact(bin: Bin, background: Color, left: Size, top: Size) {
+  require bin.is_compact(background),
+    bin.area.has(left, top),
+    left % tile_side == 0,
+    top % tile_side == 0
+
+  spec tile = bin.tile_at(left, top)
+  claim tile.is_compact(background, bin.area.right - left, bin.area.bottom - top)
+  claim every pixel in 0..tile_pixels {
+    tile.unpack(background)[pixel]
+      == bin.samples_at(background, left + pixel % tile_side, top + pixel / tile_side)
+  }
+
+  a_cleared_tile_is_compact(background)
 }

@@ -4,7 +4,7 @@ part proofs/tile
 
 import ./grid {
   Color, PixelSamples, TileSamples, full_tile_bytes, samples_per_pixel, samples_where, select,
-  splat, tile_pixels, value_bytes,
+  splat, tile_pixels, tile_side, value_bytes,
 }
 
 // A 2-bit index can choose among this many colors.
@@ -107,21 +107,45 @@ pub spec fn Form.cost(self, samples: TileSamples) -> Int {
   }
 }
 
-// Whether the tile has these samples, in the first form that can hold them, at that form's cost.
-pub spec fn Tile.is_packing_of(self, samples: TileSamples, background: Color) -> Bool {
-  (every pixel in 0..tile_pixels {
-    every k in 0..samples_per_pixel { @color(background, pixel, k) == samples[pixel][k] }
-  })
-    and @form().can_hold(samples, background)
-    and (every other: Form {
-      Int(other) >= Int(@form()) or not other.can_hold(samples, background)
-    })
-    and @bytes() == @form().cost(samples)
+// Whether this is the first form that can hold the samples.
+pub spec fn Form.is_smallest_for(self, samples: TileSamples, background: Color) -> Bool {
+  @can_hold(samples, background) and every other: Form {
+    Int(other) >= Int(self) or not other.can_hold(samples, background)
+  }
+}
+
+// Whether the tile is in the smallest form for these samples, at that form's cost.
+pub spec fn Tile.is_smallest_for(self, samples: TileSamples, background: Color) -> Bool {
+  opaque
+
+  @form().is_smallest_for(samples, background) and @bytes() == @form().cost(samples)
+}
+
+// Whether the tile is as small as it can be, given that only these columns and rows are in the
+// target. The other pixels have to be copies of the first sample.
+pub spec fn Tile.is_compact(self, background: Color, columns: Int, rows: Int) -> Bool {
+  opaque
+
+  samples = @unpack(background)
+  @is_smallest_for(samples, background) and every pixel in 0..tile_pixels {
+    pixel % tile_side < columns and pixel / tile_side < rows
+      or samples[pixel] == splat(samples[0][0])
+  }
+}
+
+pub proof fn a_cleared_tile_is_compact(background: Color) {
+  claim every columns: Int {
+    every rows: Int { Tile.cleared.is_compact(background, columns, rows) }
+  }
 }
 
 // Stores the samples in the smallest form that holds them.
 pub simd fn Tile.pack(samples: TileSamples, background: Color) -> Tile {
-  claim result.is_packing_of(samples, background)
+  claim every pixel in 0..tile_pixels {
+    every k in 0..samples_per_pixel { result.color(background, pixel, k) == samples[pixel][k] }
+  }
+
+  claim result.is_smallest_for(samples, background)
 
   // No other form that would do takes fewer bytes, so compression never costs any.
   claim every other: Form {

@@ -72,3 +72,19 @@ proof fn averages_of_a_tile(
     }
   }
 }
+
+proof fn a_padded_tile_is_compact(
+  tile: Tile,
+  samples: TileSamples,
+  background: Color,
+  columns: Int,
+  rows: Int,
+) {
+  require tile.is_smallest_for(samples, background), tile.unpack(background) == samples
+  require every pixel in 0..tile_pixels {
+    pixel % tile_side < columns and pixel / tile_side < rows
+      or samples[pixel] == splat(samples[0][0])
+  }
+
+  claim tile.is_compact(background, columns, rows)
+}
