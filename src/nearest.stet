@@ -32,6 +32,26 @@ pub spec fn nearest_of(triangles: [Prepared?], numbers: [Int], at: Sample) -> Hi
   nearer(nearest_of(triangles, numbers[..numbers.size - 1], at), hit(triangles, last, at))
 }
 
+// A sample is never left out if a triangle covers it, and never shows one that's behind another.
+pub proof fn nothing_is_in_front_of_the_nearest(triangles: [Prepared?], count: Size, at: Sample) {
+  spec nearest = nearest_of(triangles, range_list(0, count), at)
+  claim if nearest is some(shown) {
+    shown.triangle < count and hit(triangles, shown.triangle, at) == nearest
+  }
+
+  claim every number in 0..count {
+    if hit(triangles, number, at) is some(other) {
+      nearest is some(shown)
+        and (shown.depth < other.depth or shown.depth == other.depth and shown.triangle <= number)
+    }
+  }
+
+  if count > 0 {
+    prove range_list(0, count)[..count - 1] == range_list(0, count - 1)
+    nothing_is_in_front_of_the_nearest(triangles, count - 1, at)
+  }
+}
+
 // What a sample would hold if each were stored separately.
 pub spec data Stored { color: Color, depth: Int }
 

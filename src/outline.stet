@@ -234,6 +234,21 @@ pub proof fn neighbors_share_no_sample(a: Point, b: Point, c: Point, d: Point, x
   claim not (claims_sample(a, b, c, x, y) and claims_sample(a, b, d, x, y))
 }
 
+// They leave no crack either: one of them claims each position that's inside their other edges.
+pub proof fn neighbors_leave_no_crack(a: Point, b: Point, c: Point, d: Point, x: Int, y: Int) {
+  require double_area(a, b, c) > 0, double_area(a, b, d) < 0
+  require weight(b, c, x, y) > 0, weight(c, a, x, y) > 0
+  require weight(a, d, x, y) > 0, weight(d, b, x, y) > 0
+
+  claim claims_sample(a, b, c, x, y) or claims_sample(a, b, d, x, y)
+
+  an_edge_leaves_no_gap_or_overlap(a, b, x, y)
+  an_edge_includes_each_positive_weight(b, c, x, y)
+  an_edge_includes_each_positive_weight(c, a, x, y)
+  an_edge_includes_each_positive_weight(a, d, x, y)
+  an_edge_includes_each_positive_weight(d, b, x, y)
+}
+
 // These two swaps give all six orders, so the rule above holds however the corners are listed.
 pub proof fn corner_order_is_ignored(a: Point, b: Point, c: Point, x: Int, y: Int) {
   claim claims_sample(a, b, c, x, y) == claims_sample(a, c, b, x, y)

@@ -1,8 +1,8 @@
 // Checks a caller's triangle, and turns it into fixed point.
 
 import ./depth { Depth, Plane, max_depth }
-import ./grid { Color }
-import ./outline { Outline, Point, max_coordinate, units_per_pixel }
+import ./grid { Color, Sample }
+import ./outline { Outline, Point, claims_sample, max_coordinate, units_per_pixel }
 
 // x and y are in pixels from the target's top left corner, so the first pixel's center is at
 // (0.5, 0.5). z runs from 0, which is nearest, to 1.
@@ -44,6 +44,18 @@ pub data Prepared { outline: Outline, plane: Plane, color: Color }
 
 // The vertices must have passed `check_vertices`. Returns none if the triangle has no area.
 pub fn prepare(triangle: Triangle) -> Prepared? {
+  spec corners = triangle.corners
+  spec snapped = [corners[0].point(), corners[1].point(), corners[2].point()]
+  spec snapped_depths = [corners[0].depth(), corners[1].depth(), corners[2].depth()]
+  claim every at: Sample {
+    (result is some(prepared) and prepared.outline.covers_sample(at))
+      == claims_sample(snapped[0], snapped[1], snapped[2], at.x_in_steps(), at.y_in_steps())
+  }
+
+  claim if result is some(prepared) {
+    prepared.color == triangle.color and prepared.plane == Plane(snapped, snapped_depths)
+  }
+
   [a, b, c] = triangle.corners
   points = [a.point(), b.point(), c.point()]
   Prepared {

@@ -83,6 +83,10 @@ proof fn an_edge_includes_no_negative_weight(a: Point, b: Point, x: Int, y: Int)
   claim if Edge(a, b).includes(x, y) { weight(a, b, x, y) >= 0 }
 }
 
+proof fn an_edge_includes_each_positive_weight(a: Point, b: Point, x: Int, y: Int) {
+  claim if weight(a, b, x, y) > 0 { Edge(a, b).includes(x, y) }
+}
+
 proof fn a_weighted_mean_is_between(
   values: (Int, Int, Int),
   weights: (Int, Int, Int),
