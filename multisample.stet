@@ -15,7 +15,7 @@ import ./src/picture { a_pixel_has_one_index, average }
 import ./src/tile { Tile }
 import ./src/tile_map
 import ./src/traffic
-import ./src/triangle { Prepared, check_vertices, prepare }
+import ./src/triangle { Prepared, are_in_range, check_vertices, prepare }
 
 pub type Color = grid.Color
 pub type Vertex = triangle.Vertex
@@ -102,6 +102,7 @@ pub fn Target.clear(edit self, background: Color) {
 //
 // Returns the bytes that moved. Each tile is loaded at most once and stored at most once.
 pub fn Target.draw(edit self, triangles: [Triangle]) -> Traffic fails BadVertex {
+  claim succeeds == are_in_range(triangles)
   claim if fails { identical(self, old self) }
   claim if succeeds {
     @is_drawn_from(old self, prepare_all(triangles), fragment => fragment.color)
@@ -117,6 +118,7 @@ pub fn Target.draw_shaded(
   triangles: [Triangle],
   shade: pure fn(Fragment) -> Color,
 ) -> Traffic fails BadVertex {
+  claim succeeds == are_in_range(triangles)
   claim if fails { identical(self, old self) }
   claim if succeeds { @is_drawn_from(old self, prepare_all(triangles), shade) }
 

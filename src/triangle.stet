@@ -29,8 +29,20 @@ fn Vertex.is_in_range(self) -> Bool {
   @x.abs() <= F64(max_coordinate) and @y.abs() <= F64(max_coordinate) and 0.0 <= @z <= 1.0
 }
 
+// README.md's ranges. A NaN is in none of them.
+pub spec fn are_in_range(triangles: [Triangle]) -> Bool {
+  every triangle in triangles {
+    every vertex in triangle.corners {
+      -32_768.0 <= vertex.x <= 32_768.0
+        and -32_768.0 <= vertex.y <= 32_768.0
+        and 0.0 <= vertex.z <= 1.0
+    }
+  }
+}
+
 pub fn check_vertices(triangles: [Triangle]) fails BadVertex {
   claim fails == triangles.any(each => each.corners.any(vertex => not vertex.is_in_range()))
+  claim succeeds == are_in_range(triangles)
 
   for number, triangle in triangles {
     if triangle.corners.find_where(vertex => not vertex.is_in_range()) is some(corner) {
