@@ -43,7 +43,7 @@ pub type Bin {
     }
   }
 
-pub spec fn is_bin_area(area: Rect) -> Bool {
+fn is_bin_area(area: Rect) -> Bool {
   area.left % bin_side == 0
     and area.top % bin_side == 0
     and 0 <= area.left < area.right <= min(area.left + bin_side, max_coordinate)
@@ -99,7 +99,7 @@ pub spec fn Bin.is_compact(self, background: Color) -> Bool {
 }
 
 pub fn Bin.new(area: Rect) -> Bin {
-  proved require is_bin_area(area)
+  require is_bin_area(area)
 
   Bin { area }
 }
@@ -526,7 +526,7 @@ pub spec fn Bin.average_at(self, background: Color, x: Size, y: Size) -> Color {
 
 // Writes each pixel's average to `band`, which has the picture's rows that this bin is in.
 pub simd fn Bin.resolve(self, background: Color, width: Size, edit band: [Color]) {
-  proved require @area.right <= width
+  require @area.right <= width
   claim every i, color in band {
     (x, y) = (i % width, @area.top + i / width)
     color == if @area.has(x, y) { @average_at(background, x, y) } else { (old band)[i] }

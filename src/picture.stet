@@ -74,10 +74,7 @@ pub inline fn copy_block(
   left: Int,
   top: Int,
 ) {
-  proved require 0 < columns <= tile_side,
-    0 < rows <= tile_side,
-    0 <= left <= width - columns,
-    top >= 0
+  require 0 < columns <= tile_side, 0 < rows <= tile_side, 0 <= left <= width - columns, top >= 0
   claim every i, color in band {
     (x, y) = (i % width - left, i / width - top)
     color
