@@ -291,25 +291,33 @@ inline fn enqueue(edit queues: Queues, width: Side, bounds: Rect, number: Size) 
     }
   }
 
-  for y in (bounds.top & -bin_side)..bounds.bottom by bin_side {
+  for row in bounds.top / bin_side..bounds.bottom.ceil_div(bin_side) {
     invariant every at: Sample {
-      if at.x < width {
-        is_queued(old queues, queues, width, number, at, reaches_bin_of(bounds, at) and at.y < y)
-      }
+      is_added = reaches_bin_of(bounds, at) and at.y / bin_side < row
+      if at.x < width { is_queued(old queues, queues, width, number, at, is_added) }
     }
 
-    for x in (bounds.left & -bin_side)..bounds.right by bin_side {
+    for column in bounds.left / bin_side..bounds.right.ceil_div(bin_side) {
       invariant every at: Sample {
-        is_done = at.y < y or at.y < y + bin_side and at.x < x
-        if at.x < width {
-          is_queued(old queues, queues, width, number, at, reaches_bin_of(bounds, at) and is_done)
-        }
+        is_done = at.y / bin_side < row or at.y / bin_side == row and at.x / bin_side < column
+        is_added = reaches_bin_of(bounds, at) and is_done
+        if at.x < width { is_queued(old queues, queues, width, number, at, is_added) }
       }
 
-      proof each_bin_has_its_own_number(width, x, y)
-      queues.get_or_insert(bin_number(width, x, y), []).push(number)
+      add_to_queue(edit queues, width, column * bin_side, row * bin_side, number)
     }
   }
+}
+
+inline fn add_to_queue(edit queues: Queues, width: Side, x: Size, y: Size, number: Size) {
+  proved require x < width
+  claim every at: Sample {
+    is_added = at.x / bin_side == x / bin_side and at.y / bin_side == y / bin_side
+    if at.x < width { is_queued(old queues, queues, width, number, at, is_added) }
+  }
+
+  proof each_bin_has_its_own_number(width, x, y)
+  queues.get_or_insert(bin_number(width, x, y), []).push(number)
 }
 
 // Returns the picture, in which each pixel is the average of its eight samples.

@@ -262,4 +262,9 @@ pub proof fn the_inside_is_claimed(a: Point, b: Point, c: Point, at: Point, x: I
   spec least = min(double_area(a, b, at), min(double_area(b, c, at), double_area(c, a, at)))
   claim if least > 0 { claims_sample(a, b, c, x, y) }
   claim if least < 0 { not claims_sample(a, b, c, x, y) }
+
+  // Citing these makes a long search short.
+  an_edge_follows_the_area(a, b, at, x, y)
+  an_edge_follows_the_area(b, c, at, x, y)
+  an_edge_follows_the_area(c, a, at, x, y)
 }

@@ -190,4 +190,18 @@ proof fn equal_fractions_round_alike(a: Int, a_denominator: Int, b: Int, b_denom
   require a_denominator > 0, b_denominator > 0, a * b_denominator == b * a_denominator
 
   claim rounded_up(a, a_denominator) == rounded_up(b, b_denominator)
+
+  rounding_keeps_order(a, a_denominator, b, b_denominator)
+  rounding_keeps_order(b, b_denominator, a, a_denominator)
+}
+
+proof fn rounding_keeps_order(a: Int, a_denominator: Int, b: Int, b_denominator: Int) {
+  require a_denominator > 0, b_denominator > 0, a * b_denominator == b * a_denominator
+
+  claim rounded_up(a, a_denominator) <= rounded_up(b, b_denominator)
+
+  (below, above) = (rounded_up(a, a_denominator) - 1, rounded_up(b, b_denominator))
+  prove below * a_denominator * b_denominator < a * b_denominator * (1 << fraction_bits)
+  prove b * a_denominator * (1 << fraction_bits) <= above * a_denominator * b_denominator
+  if above <= below { mul_monotonic(above, below, a_denominator * b_denominator) }
 }

@@ -26,7 +26,11 @@ proof fn visiting_a_pixel(mask: Mask, half: Int, rest: u64) {
   spec shift = rest.trailing_zeros() & ~7
   spec next = rest & ((rest - 1) & ~(u64(0xff) <<% shift))
   claim 0 <= first_byte(rest) < first_byte(next) <= 8
-  claim u8.wrap(rest >> shift) == mask.of_pixel(8 * half + first_byte(rest))
+  claim u8.wrap(rest >> shift) == mask.of_pixel(8 * half + first_byte(rest)) by {
+    the_first_byte_is_whole(mask.halves[half], rest)
+    a_pixel_is_a_byte(mask, half, first_byte(rest))
+  }
+
   claim is_rest_of(mask.halves[half], next)
   claim every pixel in 8 * half..8 * half + 8 {
     if first_byte(rest) < pixel - 8 * half < first_byte(next) { mask.of_pixel(pixel) == 0 }
@@ -42,5 +46,24 @@ proof fn skipped_bytes_are_zero(whole: u64, rest: u64, byte: Int) {
   claim if first_byte(rest) < byte < first_byte(next) { u8.wrap(whole >> (8 * byte)) == 0 } by {
     unfold is_rest_of(whole, rest)
     cases byte
+  }
+}
+
+proof fn a_pixel_is_a_byte(mask: Mask, half: Int, byte: Int) {
+  require 0 <= half < 2, 0 <= byte < 8
+
+  claim mask.of_pixel(8 * half + byte) == u8.wrap(mask.halves[half] >> (8 * byte)) by {
+    cases half
+    cases byte
+  }
+}
+
+proof fn the_first_byte_is_whole(whole: u64, rest: u64) {
+  require rest != 0, is_rest_of(whole, rest)
+
+  claim rest.trailing_zeros() & ~7 == 8 * first_byte(rest)
+  claim u8.wrap(rest >> (8 * first_byte(rest))) == u8.wrap(whole >> (8 * first_byte(rest))) by {
+    unfold is_rest_of(whole, rest)
+    cases first_byte(rest)
   }
 }

@@ -87,6 +87,12 @@ proof fn an_edge_includes_each_positive_weight(a: Point, b: Point, x: Int, y: In
   claim if weight(a, b, x, y) > 0 { Edge(a, b).includes(x, y) }
 }
 
+proof fn an_edge_follows_the_area(a: Point, b: Point, at: Point, x: Int, y: Int) {
+  require at.x == units_per_step * x, at.y == units_per_step * y
+
+  claim if double_area(a, b, at) != 0 { Edge(a, b).includes(x, y) == (double_area(a, b, at) > 0) }
+}
+
 proof fn a_weighted_mean_is_between(
   values: (Int, Int, Int),
   weights: (Int, Int, Int),

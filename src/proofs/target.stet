@@ -39,11 +39,8 @@ spec fn queue_of(queues: Queues, width: Side, at: Sample) -> [Size] {
 }
 
 spec fn reaches_bin_of(bounds: Rect, at: Sample) -> Bool {
-  (left, top) = (at.x / bin_side * bin_side, at.y / bin_side * bin_side)
-  left < bounds.right
-    and bounds.left < left + bin_side
-    and top < bounds.bottom
-    and bounds.top < top + bin_side
+  bounds.left / bin_side <= at.x / bin_side < bounds.right.ceil_div(bin_side)
+    and bounds.top / bin_side <= at.y / bin_side < bounds.bottom.ceil_div(bin_side)
 }
 
 // The sample's queue has gained `number` if `is_added`, and otherwise it's as it was.
