@@ -5,11 +5,11 @@ part proofs/bin
 
 import ./depth { cleared_depth, cleared_depths }
 import ./grid {
-  Color, Mask, PixelSamples, Rect, Sample, steps_per_pixel, x_in_tile, y_in_tile, TileSamples,
-  all_samples, full_tile_bytes, no_samples, samples_per_pixel, select, splat, tile_pixels,
-  tile_side,
+  Color, Mask, PixelSamples, Rect, Sample, TileSamples, all_samples, no_samples, samples_per_pixel,
+  splat, steps_per_pixel, tile_pixels, tile_side, x_in_tile, y_in_tile,
 }
 import ./nearest { Stored, depth_of, nearest_of }
+import ./open_tile { OpenTile }
 import ./outline { PixelCoordinate, max_coordinate }
 import ./picture { average, average_tile, copy_block }
 import ./tile { Tile, a_cleared_tile_is_compact }
@@ -54,18 +54,6 @@ fn is_bin_area(area: Rect) -> Bool {
 type Slot { colors: Tile = :cleared, depths_at: u8? = none }
 
 const cleared_tile: Tile = :cleared
-
-// A tile in which the current draw has covered a sample.
-type OpenTile {
-  left: PixelCoordinate,
-  top: PixelCoordinate,
-  depths_at: u8,
-  was_drawn_on: Bool,
-
-  // The draw's new colors. Only the samples in `painted` mean anything.
-  painted: Mask = no_samples,
-  samples: TileSamples = [splat(0); tile_pixels],
-}
 
 // `positions` says where each of the bin's tiles is in `list`.
 type OpenTiles {
@@ -184,17 +172,15 @@ pub simd fn Bin.draw(
     }
 
     triangle = triangles[number] else panic("queued an empty triangle")
-    @draw_triangle(edit open, triangle, (x, y) => shade(Fragment {
-      triangle: number,
-      color: triangle.color,
-      x,
-      y,
-    }))
+    @draw_triangle(edit open, triangle, (x, y) => {
+      shade(Fragment { triangle: number, color: triangle.color, x, y })
+    })
   }
 
   @close_all(open, background)
 }
 
+// Tests and stores the triangle's depths, and paints the samples that it wins in `open`.
 inline fn Bin.draw_triangle(
   edit self,
   edit open: OpenTiles,
@@ -297,6 +283,7 @@ inline fn Bin.open(
   position
 }
 
+// Stores what was painted, and returns the draw's traffic.
 inline fn Bin.close_all(edit self, take open: OpenTiles, background: Color) -> Traffic {
   proved require open.belongs_to(self)
   claim if (old self).is_compact(background) { @is_compact(background) }
@@ -341,143 +328,6 @@ inline fn Bin.close_all(edit self, take open: OpenTiles, background: Color) -> T
   }
 
   traffic
-}
-
-inline fn OpenTile.paint(edit self, mask: Mask, color_at: fn(Int, Int) -> Color) {
-  claim every pixel in 0..tile_pixels {
-    every k in 0..samples_per_pixel {
-      @painted.has(pixel, k) == (mask.has(pixel, k) or (old @painted).has(pixel, k))
-        and @samples[pixel][k]
-          == if mask.has(pixel, k) {
-            color_at(@left + pixel % tile_side, @top + pixel / tile_side)
-          } else {
-            (old @samples)[pixel][k]
-          }
-    }
-  }
-
-  @painted = @painted.union(mask)
-  mask.each_pixel((pixel, samples) => {
-    invariant every each in 0..tile_pixels {
-      every k in 0..samples_per_pixel {
-        @samples[each][k]
-          == if each < pixel and mask.has(each, k) {
-            color_at(@left + each % tile_side, @top + each / tile_side)
-          } else {
-            (old @samples)[each][k]
-          }
-      }
-    }
-
-    color = color_at(@left + pixel % tile_side, @top + pixel / tile_side)
-    @samples[pixel] = select(samples, splat(color), @samples[pixel])
-  })
-}
-
-// Lays the new colors over the old ones, packs the result, and returns the tile's traffic.
-inline fn OpenTile.close(
-  edit self,
-  edit colors: Tile,
-  visible: Mask,
-  background: Color,
-) -> Traffic {
-  claim every pixel in 0..tile_pixels {
-    every k in 0..samples_per_pixel {
-      if visible.has(pixel, k) {
-        colors.color(background, pixel, k)
-          == if @painted.has(pixel, k) {
-            (old @samples)[pixel][k]
-          } else {
-            (old colors).color(background, pixel, k)
-          }
-      }
-    }
-  }
-
-  // README.md's rules for counting bytes.
-  spec stores = not (old @painted).is_empty()
-  spec loads = stores and old @painted != visible
-  spec uncompressed_size = if old @was_drawn_on { 512 } else { 0 }
-  claim result.color.read == if loads { (old colors).bytes() } else { 0 }
-  claim result.color.written == if stores { colors.bytes() } else { 0 }
-  claim result.depth.read == uncompressed_size, result.depth.written == if stores { 512 } else { 0 }
-  claim result.uncompressed_color.read == if loads { uncompressed_size } else { 0 }
-  claim result.uncompressed_color.written == result.depth.written
-
-  claim if stores {
-    colors.is_smallest_for(@samples, background)
-      and colors.unpack(background) == @samples
-      and every pixel in 0..tile_pixels {
-        visible.of_pixel(pixel) != 0 or @samples[pixel] == splat(@samples[0][0])
-      }
-  }
-
-  // No tile changes without being paid for.
-  claim stores or identical(colors, old colors)
-
-  var traffic = Traffic {}
-  if @was_drawn_on { traffic.depth.read = full_tile_bytes }
-  if @painted.is_empty() { return traffic }
-
-  if @painted != visible {
-    traffic.color.read = colors.bytes()
-    if @was_drawn_on { traffic.uncompressed_color.read = full_tile_bytes }
-    @lay_over(colors, background)
-  }
-
-  pad(edit @samples, visible)
-  colors = Tile.pack(@samples, background)
-  traffic.color.written = colors.bytes()
-  traffic.uncompressed_color.written = full_tile_bytes
-  traffic.depth.written = full_tile_bytes
-  traffic
-}
-
-// Gives each sample that wasn't painted its stored color.
-inline fn OpenTile.lay_over(edit self, colors: Tile, background: Color) {
-  claim every pixel in 0..tile_pixels {
-    every k in 0..samples_per_pixel {
-      @samples[pixel][k]
-        == if @painted.has(pixel, k) {
-          (old @samples)[pixel][k]
-        } else {
-          colors.color(background, pixel, k)
-        }
-    }
-  }
-
-  colors.each_pixel(background, (pixel, stored) => {
-    invariant every each in 0..tile_pixels {
-      every k in 0..samples_per_pixel {
-        @samples[each][k]
-          == if each >= pixel or @painted.has(each, k) {
-            (old @samples)[each][k]
-          } else {
-            colors.color(background, each, k)
-          }
-      }
-    }
-
-    @samples[pixel] = select(@painted.of_pixel(pixel), @samples[pixel], stored)
-  })
-}
-
-// Pixels past the target's border copy a real sample, so that they never force a larger form.
-inline fn pad(edit samples: TileSamples, visible: Mask) {
-  claim every pixel in 0..tile_pixels {
-    samples[pixel]
-      == if visible.of_pixel(pixel) == 0 {
-        splat((old samples)[0][0])
-      } else {
-        (old samples)[pixel]
-      }
-  }
-
-  if visible == all_samples { return }
-  padding = splat(samples[0][0])
-  for pixel in 0..tile_pixels {
-    if visible.of_pixel(pixel) == 0 { samples[pixel] = padding }
-  }
 }
 
 // The samples of a tile that are inside the target.

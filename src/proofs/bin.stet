@@ -2,7 +2,7 @@
 
 part of bin
 
-spec fn OpenTile.number(self) -> Int { tile_number(@left, @top) }
+spec fn number_of(tile: OpenTile) -> Int { tile_number(tile.left, tile.top) }
 
 spec fn Bin.has_tile(self, left: Int, top: Int) -> Bool {
   @area.has(left, top) and left % tile_side == 0 and top % tile_side == 0
@@ -12,13 +12,13 @@ spec fn Bin.has_tile(self, left: Int, top: Int) -> Bool {
 spec fn OpenTiles.belongs_to(self, bin: Bin) -> Bool {
   bin.slots.size == tiles_per_bin
     and (every number in 0..tiles_per_bin {
-      if @positions[number] is some(i) { i < @list.size and @list[i].number() == number }
+      if @positions[number] is some(i) { i < @list.size and number_of(@list[i]) == number }
     })
     and every i, tile in @list {
       bin.has_tile(tile.left, tile.top)
-        and @positions[tile.number()] is some(position)
+        and @positions[number_of(tile)] is some(position)
         and position == i
-        and bin.slots[tile.number()].depths_at == some(tile.depths_at)
+        and bin.slots[number_of(tile)].depths_at == some(tile.depths_at)
     }
 }
 
