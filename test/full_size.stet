@@ -57,6 +57,13 @@ fn check_mesh() {
   check(together.tile_map() == backward.tile_map(), "the forms are the same however it's drawn")
   check(traffic.color.written == together.tile_map().bytes(), "each tile's colors are counted")
   check(traffic.depth.written == width * height * 8 * 4, "each sample's depth is counted")
+
+  var shaded = Target(width, height, 0)
+  blank = triangles.map(triangle => Triangle { ..triangle, color: 0 })
+  shaded_traffic = shaded.draw_shaded(blank, fragment => u32(fragment.triangle + 1))
+  check(shaded.resolve() == together.resolve(), "a shader can give the same picture")
+  check(shaded.tile_map() == together.tile_map(), "the same colors take the same forms")
+  check(shaded_traffic == traffic, "the same colors move the same bytes")
 }
 
 fn check_largest_target() {
