@@ -133,6 +133,10 @@ pub fn Target.resolve(self) -> Picture {
     every x in 0..@width { result.pixels[y * @width + x] == average(@samples_at(x, y)) }
   }
 
+  claim every y in 0..@height {
+    every x in 0..@width { result.at(x, y) == average(@samples_at(x, y)) }
+  }
+
   var pixels = List.filled(@width * @height, Color(0))
   pixels.parallel_chunks(@width * bin_side, (start, edit band) => {
     invariant every i in 0..min(start, pixels.size) {
@@ -219,7 +223,12 @@ pub fn Target.samples_at(self, x: Int, y: Int) -> [Color; samples_per_pixel] {
   @bins[bin_number(@width, x, y)].samples_at(@background, x, y)
 }
 
-fn Target.area(self) -> Rect { Rect { left: 0, top: 0, right: @width, bottom: @height } }
+fn Target.area(self) -> Rect {
+  // The other claims are about the samples in this area, so it mustn't leave any out.
+  claim every at: Sample { result.has(at.x, at.y) == (at.x < @width and at.y < @height) }
+
+  Rect { left: 0, top: 0, right: @width, bottom: @height }
+}
 
 fn Target.tile_at(self, x: Size, y: Size) -> read Tile {
   @bins[bin_number(@width, x, y)].tile_at(x, y)

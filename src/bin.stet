@@ -44,10 +44,14 @@ pub type Bin {
   }
 
 fn is_bin_area(area: Rect) -> Bool {
+  claim never panics
+
   area.left % bin_side == 0
     and area.top % bin_side == 0
-    and 0 <= area.left < area.right <= min(area.left + bin_side, max_coordinate)
-    and 0 <= area.top < area.bottom <= min(area.top + bin_side, max_coordinate)
+    and 0 <= area.left < area.right <= max_coordinate
+    and 0 <= area.top < area.bottom <= max_coordinate
+    and area.right - area.left <= bin_side
+    and area.bottom - area.top <= bin_side
 }
 
 // `depths_at` is the tile's position in `depths`, or none while its depths are cleared.

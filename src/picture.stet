@@ -9,6 +9,7 @@ pub data Picture { width: Size, height: Size, pixels: List<Color> }
 
 pub fn Picture.at(self, x: Int, y: Int) -> Color {
   require 0 <= x < @width, 0 <= y < @height
+  claim never panics
 
   @pixels[y * @width + x]
 }
