@@ -11,7 +11,7 @@ import ./src/depth { max_depth }
 import ./src/grid { Rect, Sample, samples_per_pixel }
 import ./src/nearest { Stored, nearest_of }
 import ./src/outline { max_coordinate }
-import ./src/picture { a_pixel_has_one_index, average }
+import ./src/picture { average }
 import ./src/tile { Tile }
 import ./src/tile_map
 import ./src/traffic
@@ -85,7 +85,6 @@ pub fn Target.new(width: Side, height: Side, background: Color) -> Target {
     Bin(bin_area(width, height, number % across * bin_side, number / across * bin_side))
   })
 
-  proof bins_run_row_by_row(width, height)
   Target { width, height, background, bins }
 }
 

@@ -157,7 +157,6 @@ pub simd fn Bin.draw(
   }
 
   for position, number in queue {
-    invariant open.belongs_to(self), @has_colors_of(before)
     invariant every at: Sample {
       if @area.has(at.x, at.y) {
         if nearest_of(triangles, queue[..position], at) is some(hit)
@@ -205,7 +204,6 @@ inline fn Bin.draw_triangle(
 
   if triangle.outline.misses(@area) { return }
   triangle.outline.bounds.intersection(@area).each_tile((left, top) => {
-    invariant open.belongs_to(self), @has_colors_of(old self)
     invariant every at: Sample {
       if @area.has(at.x, at.y) {
         if at.is_before_tile(left, top) and (old self).lets_in(triangle, at) {

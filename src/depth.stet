@@ -124,12 +124,6 @@ inline fn Plane.at_samples(
   at_corner = @at_origin +% @change_over(x * steps_per_pixel, y * steps_per_pixel)
   var values = [u64(0); samples_per_pixel]
   for k in 0..samples_per_pixel {
-    invariant every done in 0..k {
-      values[done]
-        == @value_at(x * steps_per_pixel + sample_x[done], y * steps_per_pixel + sample_y[done])
-    }
-
-    proof values_add_up(self, x * steps_per_pixel, y * steps_per_pixel, sample_x[k], sample_y[k])
     values[k] = at_corner +% @change_over(sample_x[k], sample_y[k])
   }
 
@@ -247,6 +241,8 @@ pub proof fn coplanar_triangles_tie(
   claim Plane(corners, depths) == Plane(others, other_depths)
 
   (first, second) = (exact_plane(corners, depths), exact_plane(others, other_depths))
+
+  // The first plane passes through the other's three corners, so their terms are equal fractions.
   a_point_on_the_plane(corners, depths, others[0], other_depths[0])
   a_point_on_the_plane(corners, depths, others[1], other_depths[1])
   a_point_on_the_plane(corners, depths, others[2], other_depths[2])

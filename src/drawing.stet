@@ -81,7 +81,6 @@ fn take_out(edit bins: [Bin], take queues: Queues) -> List<Job> {
 
   var jobs = List<Job>()
   for number, queue in take queues {
-    invariant are_taken_from(jobs, old bins, bins, old queues)
     invariant jobs.size <= (old queues).size,
       every i, job in jobs { job.number == (old queues).entry_list()[i].key }
 
@@ -148,7 +147,6 @@ fn Target.sort_into_bins(self, triangles: [Prepared?]) -> Queues {
       }
     }
 
-    proof one_more_triangle(triangles, number)
     prepared = each else continue
     bounds = prepared.outline.bounds.intersection(@area())
     if not bounds.is_empty() { enqueue(edit queues, @width, bounds, number) }
@@ -168,11 +166,6 @@ inline fn enqueue(edit queues: Queues, width: Side, bounds: Rect, number: Size) 
   }
 
   for row in bounds.top / bin_side..bounds.bottom.ceil_div(bin_side) {
-    invariant every at: Sample {
-      is_added = reaches_bin_of(bounds, at) and at.y / bin_side < row
-      if at.x < width { is_queued(old queues, queues, width, number, at, is_added) }
-    }
-
     for column in bounds.left / bin_side..bounds.right.ceil_div(bin_side) {
       invariant every at: Sample {
         is_done = at.y / bin_side < row or at.y / bin_side == row and at.x / bin_side < column
@@ -192,6 +185,5 @@ inline fn add_to_queue(edit queues: Queues, width: Side, x: Size, y: Size, numbe
     if at.x < width { is_queued(old queues, queues, width, number, at, is_added) }
   }
 
-  proof each_bin_has_its_own_number(width, x, y)
   queues.get_or_insert(bin_number(width, x, y), []).push(number)
 }

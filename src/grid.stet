@@ -168,7 +168,6 @@ inline fn Mask.each_pixel_in_half(self, half: Int, visit: fn(Int, u8)) {
   proof starting_a_half(self, half)
   var rest = @halves[half]
   while rest != 0 {
-    invariant is_rest_of(@halves[half], rest)
     decreases rest
 
     // A visitor's `invariant` is about the next pixel, so with none left this has to come to 64.

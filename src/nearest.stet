@@ -46,10 +46,7 @@ pub proof fn nothing_is_in_front_of_the_nearest(triangles: [Prepared?], count: S
     }
   }
 
-  if count > 0 {
-    prove range_list(0, count)[..count - 1] == range_list(0, count - 1)
-    nothing_is_in_front_of_the_nearest(triangles, count - 1, at)
-  }
+  if count > 0 { nothing_is_in_front_of_the_nearest(triangles, count - 1, at) }
 }
 
 // What a sample would hold if each were stored separately.

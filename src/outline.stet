@@ -209,6 +209,7 @@ pub proof fn weights_have_one_sign(a: Point, b: Point, c: Point, x: Int, y: Int)
     sign * weight(b, c, x, y) >= 0,
     sign * weight(c, a, x, y) >= 0
 
+  // The edges run clockwise, whichever way the corners do.
   if sign > 0 {
     an_edge_includes_no_negative_weight(a, b, x, y)
     an_edge_includes_no_negative_weight(b, c, x, y)
@@ -242,6 +243,7 @@ pub proof fn neighbors_leave_no_crack(a: Point, b: Point, c: Point, d: Point, x:
 
   claim claims_sample(a, b, c, x, y) or claims_sample(a, b, d, x, y)
 
+  // One of them has the position inside the shared edge, and both have it inside their others.
   an_edge_leaves_no_gap_or_overlap(a, b, x, y)
   an_edge_includes_each_positive_weight(b, c, x, y)
   an_edge_includes_each_positive_weight(c, a, x, y)

@@ -14,15 +14,6 @@ pub fn Picture.at(self, x: Int, y: Int) -> Color {
   @pixels[y * @width + x]
 }
 
-pub proof fn a_pixel_has_one_index(width: Int, x: Int, y: Int) {
-  require 0 <= x < width, y >= 0
-
-  claim (y * width + x) % width == x, (y * width + x) / width == y
-  claim every i: Size {
-    if i % width == x and i / width == y { i == y * width + x }
-  }
-}
-
 type Channel = Int where 0 <= it < 4
 
 spec fn channel(color: Color, which: Channel) -> Int { (color >> (8 * which)) & 0xff }
@@ -55,8 +46,6 @@ pub inline fn average_tile(tile: Tile, background: Color) -> [Color; tile_pixels
 
   var averages = [Color(0); tile_pixels]
   tile.each_pixel(background, (pixel, samples) => {
-    invariant every done in 0..pixel { averages[done] == average(tile.unpack(background)[done]) }
-
     prove samples == tile.unpack(background)[pixel]
     averages[pixel] = average(samples)
   })
@@ -83,22 +72,7 @@ pub inline fn copy_block(
   }
 
   for row in 0..rows {
-    invariant every i, color in band {
-      (x, y) = (i % width - left, i / width - top)
-      color
-        == if 0 <= x < columns and 0 <= y < row { tile[y * tile_side + x] } else { (old band)[i] }
-    }
-
     start = (top + row) * width + left
-    for column in 0..columns {
-      invariant every i, color in band {
-        (x, y) = (i % width - left, i / width - top)
-        is_done = 0 <= y < row or y == row and x < column
-        color == if 0 <= x < columns and is_done { tile[y * tile_side + x] } else { (old band)[i] }
-      }
-
-      proof a_pixel_has_one_index(width, left + column, top + row)
-      band[start + column] = tile[row * tile_side + column]
-    }
+    for column in 0..columns { band[start + column] = tile[row * tile_side + column] }
   }
 }

@@ -198,8 +198,6 @@ inline fn list_colors(
   var indices = Indices {}, unlisted: u8 = 0xff, index = 0
   while unlisted != 0 {
     invariant 0 <= index <= max_list_size, index == listed_count(samples, unlisted)
-    invariant if index == 0 { unlisted == 0xff } else { index == indices.largest() + 1 }
-    invariant every at in 0..start { lists[at] == (old lists)[at] }
     invariant every k in 0..samples_per_pixel {
       if has_bit(unlisted, k) {
         indices.of_sample(k) == 0
@@ -208,7 +206,6 @@ inline fn list_colors(
       }
     }
 
-    invariant keeps_colors_together(samples, unlisted)
     decreases max_list_size - index
 
     proof some_color_is_unlisted(samples, unlisted)
@@ -279,13 +276,7 @@ pub fn Tile.unpack(self, background: Color) -> TileSamples {
   }
 
   var samples = [splat(0); tile_pixels]
-  @each_pixel(background, (pixel, stored) => {
-    invariant every done in 0..pixel {
-      every k in 0..samples_per_pixel { samples[done][k] == @color(background, done, k) }
-    }
-
-    samples[pixel] = stored
-  })
+  @each_pixel(background, (pixel, stored) => { samples[pixel] = stored })
 
   samples
 }

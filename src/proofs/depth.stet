@@ -2,12 +2,6 @@
 
 part of depth
 
-proof fn values_add_up(plane: Plane, x: Size, y: Size, x_steps: Size, y_steps: Size) {
-  claim plane.at_origin +% plane.change_over(x, y) == plane.value_at(x, y)
-  claim plane.value_at(x, y) +% plane.change_over(x_steps, y_steps)
-    == plane.value_at(x + x_steps, y + y_steps)
-}
-
 proof fn moving_to_a_pixel(plane: Plane, left: PixelCoordinate, top: PixelCoordinate, pixel: Int) {
   require 0 <= pixel < tile_pixels
 
@@ -21,14 +15,6 @@ proof fn moving_to_a_pixel(plane: Plane, left: PixelCoordinate, top: PixelCoordi
         left * steps_per_pixel + x_in_tile(pixel, k),
         top * steps_per_pixel + y_in_tile(pixel, k),
       )
-  } by {
-    values_add_up(
-      plane,
-      left * steps_per_pixel + sample_x[k],
-      top * steps_per_pixel + sample_y[k],
-      pixel % tile_side * steps_per_pixel,
-      pixel / tile_side * steps_per_pixel,
-    )
   }
 }
 
@@ -142,9 +128,6 @@ proof fn rounding_adds_little(
   per_x = rounded_up(exact.per_x, exact.denominator)
   per_y = rounded_up(exact.per_y, exact.denominator)
   value = at_origin + per_x * x + per_y * y
-  prove 0
-    <= value * exact.denominator - exact.numerator_at(x, y) * (1 << 39)
-    < exact.denominator * (1 << 20)
   dropping_the_fraction(value, exact.numerator_at(x, y), exact.denominator, low, high)
   wrapping_is_undone(plane, at_origin, per_x, per_y, x, y)
 }
@@ -202,6 +185,4 @@ proof fn rounding_keeps_order(a: Int, a_denominator: Int, b: Int, b_denominator:
 
   (below, above) = (rounded_up(a, a_denominator) - 1, rounded_up(b, b_denominator))
   prove below * a_denominator * b_denominator < a * b_denominator * (1 << fraction_bits)
-  prove b * a_denominator * (1 << fraction_bits) <= above * a_denominator * b_denominator
-  if above <= below { mul_monotonic(above, below, a_denominator * b_denominator) }
 }

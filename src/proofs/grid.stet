@@ -43,27 +43,18 @@ proof fn skipped_bytes_are_zero(whole: u64, rest: u64, byte: Int) {
   require rest != 0, is_rest_of(whole, rest), 0 <= byte < 8
 
   spec next = rest & ((rest - 1) & ~(u64(0xff) <<% (rest.trailing_zeros() & ~7)))
-  claim if first_byte(rest) < byte < first_byte(next) { u8.wrap(whole >> (8 * byte)) == 0 } by {
-    unfold is_rest_of(whole, rest)
-    cases byte
-  }
+  claim if first_byte(rest) < byte < first_byte(next) { u8.wrap(whole >> (8 * byte)) == 0 }
 }
 
 proof fn a_pixel_is_a_byte(mask: Mask, half: Int, byte: Int) {
   require 0 <= half < 2, 0 <= byte < 8
 
-  claim mask.of_pixel(8 * half + byte) == u8.wrap(mask.halves[half] >> (8 * byte)) by {
-    cases half
-    cases byte
-  }
+  claim mask.of_pixel(8 * half + byte) == u8.wrap(mask.halves[half] >> (8 * byte))
 }
 
 proof fn the_first_byte_is_whole(whole: u64, rest: u64) {
   require rest != 0, is_rest_of(whole, rest)
 
   claim rest.trailing_zeros() & ~7 == 8 * first_byte(rest)
-  claim u8.wrap(rest >> (8 * first_byte(rest))) == u8.wrap(whole >> (8 * first_byte(rest))) by {
-    unfold is_rest_of(whole, rest)
-    cases first_byte(rest)
-  }
+  claim u8.wrap(rest >> (8 * first_byte(rest))) == u8.wrap(whole >> (8 * first_byte(rest)))
 }

@@ -115,6 +115,7 @@ proof fn is_between_the_corners(a: Point, b: Point, c: Point, x: Int, y: Int) {
   claim min(a.x, min(b.x, c.x)) <= units_per_step * x <= max(a.x, max(b.x, c.x))
   claim min(a.y, min(b.y, c.y)) <= units_per_step * y <= max(a.y, max(b.y, c.y))
 
+  // No weight is negative.
   an_edge_includes_no_negative_weight(a, b, x, y)
   an_edge_includes_no_negative_weight(b, c, x, y)
   an_edge_includes_no_negative_weight(c, a, x, y)

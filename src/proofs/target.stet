@@ -11,29 +11,6 @@ spec fn has_a_bin_for_each_pixel(width: Side, height: Side, bins: [Bin]) -> Bool
   }
 }
 
-proof fn bins_run_row_by_row(width: Side, height: Side) {
-  spec across = width.ceil_div(bin_side)
-  claim every y in 0..height {
-    every x in 0..width {
-      number = bin_number(width, x, y)
-      0 <= number < across * height.ceil_div(bin_side)
-        and number % across == x / bin_side
-        and number / across == y / bin_side
-    }
-  }
-}
-
-proof fn each_bin_has_its_own_number(width: Side, x: Size, y: Size) {
-  require x < width
-
-  claim every at: Sample {
-    if at.x < width {
-      (bin_number(width, at.x, at.y) == bin_number(width, x, y))
-        == (at.x / bin_side == x / bin_side and at.y / bin_side == y / bin_side)
-    }
-  }
-}
-
 spec fn queue_of(queues: Queues, width: Side, at: Sample) -> [Size] {
   queues.get(bin_number(width, at.x, at.y)) else []
 }
@@ -54,15 +31,6 @@ spec fn is_queued(
 ) -> Bool {
   queue_of(after, width, at)
     == if is_added { queue_of(before, width, at) + [number] } else { queue_of(before, width, at) }
-}
-
-proof fn one_more_triangle(triangles: [Prepared?], number: Size) {
-  claim every at: Sample {
-    nearest_of(triangles, range_list(0, number + 1), at) == nearest.nearer(
-      nearest_of(triangles, range_list(0, number), at),
-      nearest.hit(triangles, number, at),
-    )
-  }
 }
 
 // Each job has its own bin and that bin's queue, and the bins with no queue are as they were.
@@ -142,8 +110,6 @@ proof fn a_band_is_whole_rows(width: Side, height: Side, start: Size, size: Size
   claim every i in start..start + size {
     (i - start) % width == i % width and top + (i - start) / width == i / width
   }
-
-  a_pixel_has_one_index(width, 0, start / (width * bin_side) * bin_side)
 }
 
 proof fn every_pixel_has_its_average(target: Target, pixels: [Color]) {

@@ -36,11 +36,6 @@ proof fn listing_the_next_color(samples: PixelSamples, unlisted: u8, matching: u
 
   claim has_bit(matching, unlisted.trailing_zeros())
 
-  prove every k in 0..samples_per_pixel {
-    is_listed_first(samples, rest, k)
-      == (is_listed_first(samples, unlisted, k) or k == unlisted.trailing_zeros())
-  }
-
   count_differs_at(
     range_list(0, samples_per_pixel),
     unlisted.trailing_zeros(),
