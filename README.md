@@ -69,17 +69,29 @@ The few bits that name a tile's form are taken to be on chip, so they aren't cou
 
 ## What's proved and what's tested
 
-Proved:
-- Under the coverage rule, two triangles on opposite sides of a shared edge never claim the same sample, however their corners are ordered. Every sample is on exactly one side of an edge, and a triangle claims all that's strictly inside it and nothing that's strictly outside. That's for corners once they're snapped. That drawing follows this rule is only tested.
-- The average of eight samples has each channel's mean, to the nearest value. That `resolve` averages the right samples is only tested.
-- A `draw` that's refused leaves the target as it was.
+Proved, for every target and every call that returns:
+- **Compression loses nothing.** A new or cleared target holds only its background. After a draw, each sample has the color and depth that it would have if every sample were stored separately. That covers sorting into bins, the vector rasterizer, the depth test, laying new samples over old ones, and packing.
+- **A sample shows the nearest triangle that covers it,** by the rounded depths. The earlier one wins a tie, and a sample that's covered is never skipped.
+- **Each pixel of a resolve is the average of that pixel's eight samples,** with each channel rounded to the nearest value.
+- **Every tile is always in the smallest form that holds it.** `tile_map` gives that form, and its bytes are those in the table above. Pixels past the target's border count as copies of the tile's first sample.
+- **Two triangles on opposite sides of a shared edge never claim the same sample,** however their corners are ordered. One of them claims each sample that's strictly inside their other four edges, so there's no crack. A triangle claims all that's strictly inside it, and nothing that's strictly outside.
+- **A depth is nearly exact.** In steps of 2^-24, it's less than 1 below the exact value and less than 2^-18 above it, and it's never outside the range of its corners' depths. Coplanar triangles always tie.
+- **A tile's load and store are priced by the rules above,** given which of its samples the draw won, and whether it had been drawn on. A tile's colors don't change unless it's counted as stored.
+- **A draw is refused only if a vertex is out of range,** and always then. A refused draw leaves the target as it was.
+
+Where those proofs stop:
+- They're about corners once they're snapped, and they take the eight sample positions from the code.
+- `draw_shaded` is proved with a shader that looks each fragment up in an arbitrary table (proved.stet), which stands for any shader that doesn't panic.
+- They assume that Stet's parallel loops give a plain loop's result.
 
 Only tested:
-- Samples, pictures, tile forms and byte counts all match those of a plain target that stores every sample, after each draw of random scenes (tests/plain.tests).
-- A packed tile reads back unchanged, and depths match exact interpolation.
-- A full-HD mesh has no cracks or overlaps, and is the same on many cores as when it's drawn a triangle at a time.
+- The byte counts of a whole draw: that it opens each tile that it covers once and no others, knows which had been drawn on, and adds up their traffic.
+- Snapping, the sample positions, and that it's the top-left rule which decides a sample on an edge.
+- `BadVertex`'s fields, `Traffic`'s sums, and `TileMap`'s methods and text.
 
-Indexes and overflow are checked at run time, so asking for a pixel outside the target panics.
+The main test compares samples, pictures, tile forms and byte counts with those of a plain target that stores every sample (tests/plain.tests), after each flat or shaded draw of random scenes. On real threads, test/full_size.stet checks that a full-HD mesh has no cracks or overlaps, and is the same when it's shaded, or drawn a triangle at a time.
+
+It isn't proved that a call never panics. Indexes and overflow are checked at run time, so asking for a pixel outside the target panics.
 
 ## Speed and memory
 
