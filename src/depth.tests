@@ -1,4 +1,3 @@
-import arrays
 import ./grid { all_samples }
 import ./outline { Outline }
 
@@ -37,9 +36,14 @@ data Node { i: Rise, j: Rise }
 // The nodes are `run` units apart, and the depth goes up by a whole number from each to the next.
 // So every node is exactly on the plane, though its slopes are fractions.
 fn through(nodes: [Node; 3], rises: (Rise, Rise), run: Run) -> Plane? {
-  points = arrays.map(nodes, node => Point { x: 1 + node.i * run, y: node.j * run - 2 })
+  var points = copy corners, depths: [Depth; 3] = [0; 3]
+  for corner, node in nodes {
+    points[corner] = Point { x: 1 + node.i * run, y: node.j * run - 2 }
+    depths[corner] = max_depth / 2 + node.i * rises.0 + node.j * rises.1
+  }
+
   if double_area(points[0], points[1], points[2]) == 0 { return none }
-  Plane(points, arrays.map(nodes, node => max_depth / 2 + node.i * rises.0 + node.j * rises.1))
+  Plane(points, depths)
 }
 
 test "coplanar triangles have the same plane when its terms are rounded" (
