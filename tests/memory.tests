@@ -1,4 +1,5 @@
 import multisample { Target, Triangle, Vertex }
+import random
 import tasks
 
 // Returns how many tiles were drawn on. The test fails if the target and the draw ever hold more
@@ -13,4 +14,37 @@ fn draw_within(bytes: Int, width: Int, height: Int, triangles: [Triangle]) -> In
 test "a thin diagonal takes no memory for the rest of the target" {
   corners = [Vertex(0.0, 0.0, 0.5), Vertex(4096.0, 4095.0, 0.5), Vertex(4095.0, 4096.0, 0.5)]
   expect draw_within(8 << 20, 4096, 4096, [Triangle { corners, color: 1 }]) >= 1024
+}
+
+data Line { from: (Int, Int), to: (Int, Int) }
+
+fn Line.triangle(self) -> Triangle {
+  (start, end) = (Vertex(F64(@from.0), F64(@from.1), 0.5), Vertex(F64(@to.0), F64(@to.1), 0.5))
+  Triangle { corners: [start, end, Vertex(end.x + 0.25, end.y + 0.125, 0.5)], color: 1 }
+}
+
+// The most squares of a grid that the line's triangle can touch.
+fn Line.squares_touched(self, side: Int) -> Int {
+  3 * (max((@to.0 - @from.0).abs(), (@to.1 - @from.1).abs()) / side + 2)
+}
+
+// The limit allows for an empty target, and otherwise grows only with the line's length.
+fn draw_copies(line: Line, copies: Int, side: Int) {
+  for_target = (128 << 10) + side * side / 8
+  for_line = line.squares_touched(32) * (5000 + 16 * copies) + line.squares_touched(4) * 1024
+  triangles = List.filled(copies, line.triangle())
+  expect draw_within(for_target + for_line + 256 * copies, side, side, triangles)
+    <= line.squares_touched(4)
+}
+
+test "a line in any direction takes memory for its length, and not its bounding box" (seed: u64) {
+  var rng = random.new(seed)
+  from = (rng.between(-100, 2148), rng.between(-100, 2148))
+  to = (rng.between(-100, 2148), rng.between(-100, 2148))
+  draw_copies(Line { from, to }, 1, 2048)
+}
+
+test "so do a draw's lines while they wait to be drawn" {
+  (from, to) = each(((0, 0), (1024, 1000)), ((0, 1024), (1000, 0)))
+  draw_copies(Line { from, to }, 600, 1024)
 }
