@@ -104,4 +104,4 @@ bench/main.stet times frames of 1920 by 1080. On four cores with AVX2:
 | 1,000,000 small triangles | 180 ms | 8 ms |
 | 100,000 draws of one small triangle | 190 ms | 7 ms |
 
-A side can be up to 32,768 pixels. Each pixel that's been drawn on takes about 36 bytes besides its colors, mostly for depths, and the rest take almost none. Filling and resolving 16,384 by 16,384 takes 6 seconds and 11 GB.
+A side can be up to 32,768 pixels. A tile that's been drawn on takes 512 bytes besides its colors, and each square of 32 by 32 pixels that a triangle has touched takes under 5 KB. That's about 36 bytes a pixel where the picture is filled, and untouched squares take almost none. While a draw runs, each triangle also takes 8 to 16 bytes for each square that it touches. Filling and resolving 16,384 by 16,384 takes 6 seconds and 11 GB.

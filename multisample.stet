@@ -10,7 +10,7 @@ import ./src/bin { Bin, bin_side }
 import ./src/depth { max_depth }
 import ./src/grid { Rect, Sample, samples_per_pixel }
 import ./src/nearest { Stored, nearest_of }
-import ./src/outline { max_coordinate }
+import ./src/outline { Outline, max_coordinate }
 import ./src/picture { average }
 import ./src/tile { Tile }
 import ./src/tile_map

@@ -202,7 +202,6 @@ inline fn Bin.draw_triangle(
     }
   }
 
-  if triangle.outline.misses(@area) { return }
   triangle.outline.bounds.intersection(@area).each_tile((left, top) => {
     invariant every at: Sample {
       if @area.has(at.x, at.y) {

@@ -126,7 +126,7 @@ const jobs_per_batch = 4
 // One bin's share of a draw.
 type Job { number: Int, bin: Bin, queue: List<Size>, traffic: Traffic = Traffic {} }
 
-// The numbers of the triangles that may reach each bin, in the order they're to be drawn.
+// The numbers of the triangles that touch each bin, in the order they're to be drawn.
 type Queues = Map<Int, List<Size>>
 
 fn Target.sort_into_bins(self, triangles: [Prepared?]) -> Queues {
@@ -149,19 +149,22 @@ fn Target.sort_into_bins(self, triangles: [Prepared?]) -> Queues {
 
     prepared = each else continue
     bounds = prepared.outline.bounds.intersection(@area())
-    if not bounds.is_empty() { enqueue(edit queues, @width, bounds, number) }
+    if not bounds.is_empty() {
+      enqueue(edit queues, @width, prepared.outline, bounds, number)
+    }
   }
 
   queues
 }
 
-// Adds a triangle's number to the queue of each bin that `bounds` reaches.
-inline fn enqueue(edit queues: Queues, width: Side, bounds: Rect, number: Size) {
+// Adds a triangle's number to the queue of each bin that it touches. `bounds` is the part of its
+// bounds that's in the target.
+inline fn enqueue(edit queues: Queues, width: Side, outline: Outline, bounds: Rect, number: Size) {
   proved require 0 <= bounds.left < bounds.right <= width,
     0 <= bounds.top < bounds.bottom <= max_coordinate
   claim every at: Sample {
     if at.x < width {
-      is_queued(old queues, queues, width, number, at, reaches_bin_of(bounds, at))
+      is_queued_if_covered(old queues, queues, width, outline, bounds, number, at)
     }
   }
 
@@ -169,11 +172,18 @@ inline fn enqueue(edit queues: Queues, width: Side, bounds: Rect, number: Size) 
     for column in bounds.left / bin_side..bounds.right.ceil_div(bin_side) {
       invariant every at: Sample {
         is_done = at.y / bin_side < row or at.y / bin_side == row and at.x / bin_side < column
-        is_added = reaches_bin_of(bounds, at) and is_done
-        if at.x < width { is_queued(old queues, queues, width, number, at, is_added) }
+        if at.x < width {
+          if is_done {
+            is_queued_if_covered(old queues, queues, width, outline, bounds, number, at)
+          } else {
+            is_queued(old queues, queues, width, number, at, false)
+          }
+        }
       }
 
-      add_to_queue(edit queues, width, column * bin_side, row * bin_side, number)
+      (left, top) = (column * bin_side, row * bin_side)
+      square = Rect { left, top, right: left + bin_side, bottom: top + bin_side }
+      if not outline.misses(square) { add_to_queue(edit queues, width, left, top, number) }
     }
   }
 }

@@ -15,11 +15,6 @@ spec fn queue_of(queues: Queues, width: Side, at: Sample) -> [Size] {
   queues.get(bin_number(width, at.x, at.y)) else []
 }
 
-spec fn reaches_bin_of(bounds: Rect, at: Sample) -> Bool {
-  bounds.left / bin_side <= at.x / bin_side < bounds.right.ceil_div(bin_side)
-    and bounds.top / bin_side <= at.y / bin_side < bounds.bottom.ceil_div(bin_side)
-}
-
 // The sample's queue has gained `number` if `is_added`, and otherwise it's as it was.
 spec fn is_queued(
   before: Queues,
@@ -31,6 +26,21 @@ spec fn is_queued(
 ) -> Bool {
   queue_of(after, width, at)
     == if is_added { queue_of(before, width, at) + [number] } else { queue_of(before, width, at) }
+}
+
+// The sample's queue has gained `number`, or else it's as it was and the sample doesn't need it.
+spec fn is_queued_if_covered(
+  before: Queues,
+  after: Queues,
+  width: Side,
+  outline: Outline,
+  bounds: Rect,
+  number: Size,
+  at: Sample,
+) -> Bool {
+  is_queued(before, after, width, number, at, true)
+    or is_queued(before, after, width, number, at, false)
+      and not (bounds.has(at.x, at.y) and outline.covers_sample(at))
 }
 
 // Each job has its own bin and that bin's queue, and the bins with no queue are as they were.
