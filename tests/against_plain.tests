@@ -3,6 +3,7 @@
 import multisample { Fragment, Target, Triangle, Vertex }
 import random { Rng }
 import ./plain { PlainTarget }
+import ./shapes { backdrop, exactly }
 
 type Pair { target: Target, plain: PlainTarget }
 
@@ -113,6 +114,13 @@ test "a target of several bins" (seed: u64) {
   var rng = random.new(seed)
   (width, height) = (rng.between(32, 70), rng.between(32, 38))
   compare_scene(edit rng, width, height, 4, [3.0, 30.0, 90.0])
+}
+
+test "a slope that's barely in front of a level triangle" {
+  // At the first sample of pixel (3, 3), the slope's depth is a hair under 625 steps.
+  corners = [exactly(0, 0, 0), exactly(265_453, 0, 139_798), exactly(0, 266_229, 45_430)]
+  var pair = Pair(4, 4, 0)
+  pair.draw(backdrop(625.0 / 16_777_216.0, 1) + [Triangle { corners, color: 2 }])
 }
 
 test "a draw of thousands of triangles" {

@@ -1,5 +1,5 @@
 import multisample { BadVertex, Target, Transfer, Triangle, Vertex }
-import ./shapes { backdrop, black, blue, rectangle, red, white }
+import ./shapes { backdrop, black, blue, exactly, rectangle, red, white }
 
 test "an edge splits a pixel's samples" {
   var target = Target(40, 40, black)
@@ -31,6 +31,20 @@ test "the earlier of two coplanar triangles wins every sample, even on a slope o
   _ = target.draw([first])
   expect target.draw([second]).depth == Transfer { read: 36 * 512, written: 0 }
   expect target.resolve().pixels == List.filled(24 * 24, first.color)
+}
+
+test "triangles that fold over a shared edge don't both paint a sample on it" {
+  // The edge runs through the first sample of the last pixel.
+  (a, b) = (exactly(-6_017_072, -6_999_920, 0), exactly(7_983_149, 7_000_301, 1_520_386))
+  front = Triangle { corners: [a, b, exactly(8_000_000, 0, 0)], color: red }
+  back = Triangle { corners: [a, b, exactly(8_000_000, 0, 1 << 24)], color: blue }
+  (first, second) = each((front, back), (back, front))
+
+  var target = Target(3840, 1, black)
+  for triangle in [first, second] {
+    _ = target.draw([triangle])
+    expect target.samples_at(3839, 0)[0] == first.color
+  }
 }
 
 test "triangles that cross inside a pixel share it" {

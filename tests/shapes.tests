@@ -24,3 +24,8 @@ pub fn backdrop(z: F64, color: Color) -> List<Triangle> {
 pub fn sliver(number: Int) -> List<Triangle> {
   rectangle((F64(number) / 8.0, 0.0), (F64(number + 1) / 8.0, 1.0), 0.25, u32(number))
 }
+
+// A vertex that snapping leaves alone. x and y are in 256ths of a pixel, and z is in 2^-24ths.
+pub fn exactly(x: Int, y: Int, z: Int) -> Vertex {
+  Vertex(F64(x) / 256.0, F64(y) / 256.0, F64(z) / 16_777_216.0)
+}
