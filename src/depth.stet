@@ -188,14 +188,13 @@ pub spec fn exact_depth(corners: [Point; 3], depths: [Depth; 3], x: Int, y: Int)
   }
 }
 
-// NOTES.md's rule: exact - 1 < depth < exact + 2^-18.
+// NOTES.md's rule: a depth is the exact value, rounded down.
 pub spec fn Fraction.rounds_to(self, depth: Int) -> Bool {
-  @numerator < (depth + 1) * @denominator
-    and (depth * @denominator - @numerator) * (1 << 18) < @denominator
+  depth * @denominator <= @numerator < (depth + 1) * @denominator
 }
 
 // The position is one that the triangle claims, in the largest target.
-pub proof fn depth_is_nearly_exact(corners: [Point; 3], depths: [Depth; 3], x: Int, y: Int) {
+pub proof fn depth_is_exact(corners: [Point; 3], depths: [Depth; 3], x: Int, y: Int) {
   require claims_sample(corners[0], corners[1], corners[2], x, y)
   require 0 <= x < max_coordinate * steps_per_pixel, 0 <= y < max_coordinate * steps_per_pixel
 
@@ -216,6 +215,35 @@ pub proof fn depth_is_nearly_exact(corners: [Point; 3], depths: [Depth; 3], x: I
     y,
     min(depths[0], min(depths[1], depths[2])),
     max(depths[0], max(depths[1], depths[2])),
+  )
+}
+
+// Triangles that fold over the edge between the first two corners can both cover a sample on it.
+// They tie there, so the later one never takes it from the earlier.
+pub proof fn triangles_tie_on_a_shared_edge(
+  corners: [Point; 4],
+  depths: [Depth; 4],
+  x: Int,
+  y: Int,
+) {
+  require claims_sample(corners[0], corners[1], corners[2], x, y)
+  require claims_sample(corners[0], corners[1], corners[3], x, y)
+  require weight(corners[0], corners[1], x, y) == 0
+  require 0 <= x < max_coordinate * steps_per_pixel, 0 <= y < max_coordinate * steps_per_pixel
+
+  spec first = Plane([corners[0], corners[1], corners[2]], [depths[0], depths[1], depths[2]])
+  spec second = Plane([corners[0], corners[1], corners[3]], [depths[0], depths[1], depths[3]])
+  claim first.depth_at(x, y) == second.depth_at(x, y)
+
+  [a, b, c, d] = corners
+  [at_a, at_b, at_c, at_d] = depths
+  depth_is_exact([a, b, c], [at_a, at_b, at_c], x, y)
+  depth_is_exact([a, b, d], [at_a, at_b, at_d], x, y)
+  equal_fractions_have_one_depth(
+    exact_depth([a, b, c], [at_a, at_b, at_c], x, y),
+    exact_depth([a, b, d], [at_a, at_b, at_d], x, y),
+    first.depth_at(x, y),
+    second.depth_at(x, y),
   )
 }
 

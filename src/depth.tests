@@ -78,8 +78,7 @@ fn check_tile(points: [Point; 3], at_corners: [Depth; 3], left: Int, top: Int) -
     weighted = i128(at_corners[0]) * double_area(at, b, c)
       + i128(at_corners[1]) * double_area(a, at, c)
       + i128(at_corners[2]) * double_area(a, b, at)
-    with_fraction = weighted * (1 << 18) / double_area(a, b, c)
-    expect (with_fraction >> 18) <= depths[pixel][k] <= ((with_fraction + 1) >> 18)
+    expect depths[pixel][k] == weighted / double_area(a, b, c)
     count += 1
   }
 

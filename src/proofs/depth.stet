@@ -148,6 +148,13 @@ proof fn wrapping_is_undone(plane: Plane, at_origin: Int, per_x: Int, per_y: Int
   claim plane.value_at(x, y) == at_origin + per_x * x + per_y * y
 }
 
+proof fn equal_fractions_have_one_depth(a: Fraction, b: Fraction, a_depth: Int, b_depth: Int) {
+  require a.numerator * b.denominator == b.numerator * a.denominator
+  require a.rounds_to(a_depth), b.rounds_to(b_depth)
+
+  claim a_depth == b_depth
+}
+
 spec fn ExactPlane.passes_through(self, at: Point, depth: Int) -> Bool {
   units_per_step * depth * @denominator
     == units_per_step * @at_origin + @per_x * at.x + @per_y * at.y
