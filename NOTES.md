@@ -15,7 +15,7 @@
 
 ## Other rules
 - x and y snap to the nearest 256th of a pixel, and z to the nearest 2^-24. Halves go up.
-- A sample's depth is rounded down to a multiple of 2^-24, though one that's within 2^-18 of a step below the next may get that one. Triangles whose snapped corners are coplanar always tie.
+- A sample's depth is worked out exactly from the snapped corners, and rounded down to a multiple of 2^-24. Triangles tie if those rounded depths are equal.
 - A triangle at z = 1 still shows on a cleared target.
 - Back faces are drawn. A triangle with no area draws nothing, and isn't an error.
 - Nothing is blended. Alpha is averaged like the other channels, with no gamma, and halves go up.

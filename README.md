@@ -75,7 +75,7 @@ Proved, for every target and every call that returns:
 - **Each pixel of a resolve is the average of that pixel's eight samples,** with each channel rounded to the nearest value.
 - **Every tile is always in the smallest form that holds it.** `tile_map` gives that form, and its bytes are those in the table above. Pixels past the target's border count as copies of the tile's first sample.
 - **Two triangles on opposite sides of a shared edge never claim the same sample,** however their corners are ordered. One of them claims each sample that's strictly inside their other four edges, so there's no crack. A triangle claims all that's strictly inside it, and nothing that's strictly outside.
-- **A depth is nearly exact.** In steps of 2^-24, it's less than 1 below the exact value and less than 2^-18 above it, and it's never outside the range of its corners' depths. Coplanar triangles always tie.
+- **A depth is the exact value, rounded down** to a multiple of 2^-24, and it's never outside the range of its corners' depths. Coplanar triangles always tie. Two that fold over a shared edge tie on that edge, so the later one never takes a sample there from the earlier.
 - **A tile's load and store are priced by the rules above,** given which of its samples the draw won, and whether it had been drawn on. A tile's colors don't change unless it's counted as stored.
 - **A draw is refused only if a vertex is out of range,** and always then. A refused draw leaves the target as it was.
 

@@ -18,15 +18,23 @@ pub type Depth = Int where 0 <= it <= max_depth
 pub const cleared_depth: u32 = max_depth + 1
 pub const cleared_depths: TileSamples = [splat(cleared_depth); tile_pixels]
 
-// A depth takes 25 bits, which leaves this many of a word for its fraction.
-const fraction_bits = 39
+// A depth takes 25 bits, and its fraction takes the other 39 of a high word and 32 of a low one.
+const high_bits = 39
+const low_bits = 32
+const fraction_bits = high_bits + low_bits
 
-// Depth as a linear function of a position in steps, in fixed point and modulo 2^64. A steep plane
+// Depth as a linear function of a position in steps, in fixed point and modulo 2^96. A steep plane
 // wraps far from its triangle, but inside the triangle the true value fits, so the sum is right.
+// The two words are summed apart, and the low one has room for all its carries.
 //
-// The terms depend only on the plane and not on the corners, so coplanar triangles tie exactly.
-// They're rounded up, which adds less than 2^-18 to a depth before its fraction is dropped.
-pub type Plane { at_origin: u64, per_x: u64, per_y: u64 }
+// The terms are rounded up, which adds less than 2^-51 to a depth. An exact depth is a multiple of
+// 1 / double_area, which is at least 2^-49, so that never takes it to the next whole number.
+pub type Plane { high: Linear, low: Linear }
+
+// One word of each of a plane's terms.
+type Linear { at_origin: u64, per_x: u64, per_y: u64 }
+
+type Term { high: u64, low: u32 }
 
 pub fn Plane.new(corners: [Point; 3], depths: [Depth; 3]) -> Plane {
   require double_area(corners[0], corners[1], corners[2]) != 0
@@ -35,32 +43,51 @@ pub fn Plane.new(corners: [Point; 3], depths: [Depth; 3]) -> Plane {
   [a, b, c] = corners
   area = double_area(a, b, c)
   (to_b, to_c) = (depths[1] - depths[0], depths[2] - depths[0])
-  per_x = i128(to_b * (c.y - a.y) - to_c * (b.y - a.y))
-  per_y = i128(to_c * (b.x - a.x) - to_b * (c.x - a.x))
+  x_rise = i128(to_b * (c.y - a.y) - to_c * (b.y - a.y))
+  y_rise = i128(to_c * (b.x - a.x) - to_b * (c.x - a.x))
+
+  at_origin = fixed_point(i128(depths[0]) * area - x_rise * a.x - y_rise * a.y, area)
+  per_x = fixed_point(x_rise * units_per_step, area)
+  per_y = fixed_point(y_rise * units_per_step, area)
 
   Plane {
-    at_origin: fixed_point(i128(depths[0]) * area - per_x * a.x - per_y * a.y, area),
-    per_x: fixed_point(per_x * units_per_step, area),
-    per_y: fixed_point(per_y * units_per_step, area),
+    high: Linear { at_origin: at_origin.high, per_x: per_x.high, per_y: per_y.high },
+    low: Linear { at_origin: at_origin.low, per_x: per_x.low, per_y: per_y.low },
   }
 }
 
-inline fn fixed_point(numerator: i128, denominator: Int) -> u64 {
+inline fn fixed_point(numerator: i128, denominator: Int) -> Term {
   require denominator != 0
-  claim result == rounded_up(numerator * denominator.sign(), denominator.abs()).floor_mod(1 << 64)
+  claim are_words_of(
+    result.high,
+    result.low,
+    rounded_up(numerator * denominator.sign(), denominator.abs()),
+  )
 
-  scaled = numerator * (denominator.sign() * (1 << fraction_bits))
-  u64.wrap(-(-scaled).floor_div(denominator.abs()))
+  // Only the remainder is scaled, since the whole numerator wouldn't fit.
+  (dividend, divisor) = (numerator * denominator.sign(), denominator.abs())
+  whole = dividend.floor_div(divisor)
+  fraction = ((dividend - whole * divisor) * (i128(1) << fraction_bits) + divisor - 1) / divisor
+  proof only_one_value_rounds_up(dividend, divisor, whole * (1 << fraction_bits) + fraction)
+  Term {
+    high: u64.wrap(whole * (1 << high_bits) + (fraction >> low_bits)),
+    low: u32.wrap(fraction),
+  }
 }
 
-spec fn Plane.value_at(self, x: Int, y: Int) -> u64 {
+spec fn Linear.value_at(self, x: Int, y: Int) -> u64 {
   opaque
 
   u64((@at_origin + @per_x * x + @per_y * y).floor_mod(1 << 64))
 }
 
+// Carries from the low word to the high one, and drops the fraction.
+inline fn whole_part(high: u64, low: u64) -> u32 { u32((high +% (low >> low_bits)) >> high_bits) }
+
 // The plane's depth at a position in steps.
-pub spec fn Plane.depth_at(self, x: Int, y: Int) -> Int { @value_at(x, y) >> fraction_bits }
+pub spec fn Plane.depth_at(self, x: Int, y: Int) -> Int {
+  whole_part(@high.value_at(x, y), @low.value_at(x, y))
+}
 
 spec fn Plane.depth_in_tile(self, left: Int, top: Int, pixel: Int, k: Int) -> Int {
   require 0 <= pixel < tile_pixels, 0 <= k < samples_per_pixel
@@ -89,7 +116,7 @@ pub simd fn Plane.test_and_store(
     }
   }
 
-  in_first_pixel = @at_samples(left, top)
+  (first_high, first_low) = (@high.at_samples(left, top), @low.at_samples(left, top))
   var nearer = no_samples
   covered.each_pixel((pixel, samples) => {
     invariant every each in 0..tile_pixels {
@@ -101,8 +128,9 @@ pub simd fn Plane.test_and_store(
       }
     }
 
-    on_plane = @depths_in_pixel(in_first_pixel, pixel)
-    proof moving_to_a_pixel(self, left, top, pixel)
+    on_plane = @depths_in_pixel(first_high, first_low, pixel)
+    proof moving_to_a_pixel(@high, left, top, pixel)
+    proof moving_to_a_pixel(@low, left, top, pixel)
     prove every k in 0..samples_per_pixel { on_plane[k] == @depth_in_tile(left, top, pixel, k) }
     prove samples == covered.of_pixel(pixel)
     nearer.add(pixel, keep_nearer(samples, on_plane, edit depths[pixel]))
@@ -111,8 +139,8 @@ pub simd fn Plane.test_and_store(
   nearer
 }
 
-// The plane's value at each sample of a pixel, with its fraction.
-inline fn Plane.at_samples(
+// The word's value at each sample of a pixel.
+inline fn Linear.at_samples(
   self,
   x: PixelCoordinate,
   y: PixelCoordinate,
@@ -130,24 +158,23 @@ inline fn Plane.at_samples(
   values
 }
 
+// Takes the two words' values in the tile's first pixel.
 inline fn Plane.depths_in_pixel(
   self,
-  in_first_pixel: [u64; samples_per_pixel],
+  first_high: [u64; samples_per_pixel],
+  first_low: [u64; samples_per_pixel],
   pixel: Int,
 ) -> PixelSamples {
   proved require 0 <= pixel < tile_pixels
   claim every k in 0..samples_per_pixel {
     result[k]
-      == (
-        in_first_pixel[k]
-          +% @change_over(pixel % tile_side * steps_per_pixel, pixel / tile_side * steps_per_pixel)
-      ) >> fraction_bits
+      == whole_part(first_high[k] +% @high.change_to(pixel), first_low[k] +% @low.change_to(pixel))
   }
 
-  change = @change_over(pixel % tile_side * steps_per_pixel, pixel / tile_side * steps_per_pixel)
+  (high_change, low_change) = (@high.change_to(pixel), @low.change_to(pixel))
   var on_plane = splat(0)
   for k in 0..samples_per_pixel {
-    on_plane[k] = u32((in_first_pixel[k] +% change) >> fraction_bits)
+    on_plane[k] = whole_part(first_high[k] +% high_change, first_low[k] +% low_change)
   }
 
   on_plane
@@ -168,7 +195,12 @@ inline fn keep_nearer(covered: u8, on_plane: PixelSamples, edit depths: PixelSam
   nearer
 }
 
-inline fn Plane.change_over(self, x_steps: Int, y_steps: Int) -> u64 {
+// The change from a tile's first pixel to this one.
+inline fn Linear.change_to(self, pixel: Int) -> u64 {
+  @change_over(pixel % tile_side * steps_per_pixel, pixel / tile_side * steps_per_pixel)
+}
+
+inline fn Linear.change_over(self, x_steps: Int, y_steps: Int) -> u64 {
   @per_x *% u64(x_steps) +% @per_y *% u64(y_steps)
 }
 

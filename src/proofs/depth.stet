@@ -1,17 +1,14 @@
-// Why wrapping sums give a plane's value, and why that's so close to the exact one.
+// Why wrapping sums give a plane's value, and why that has the exact one's whole part.
 
 part of depth
 
-proof fn moving_to_a_pixel(plane: Plane, left: PixelCoordinate, top: PixelCoordinate, pixel: Int) {
+proof fn moving_to_a_pixel(word: Linear, left: PixelCoordinate, top: PixelCoordinate, pixel: Int) {
   require 0 <= pixel < tile_pixels
 
   claim every k in 0..samples_per_pixel {
-    plane.value_at(left * steps_per_pixel + sample_x[k], top * steps_per_pixel + sample_y[k])
-        +% plane.change_over(
-          pixel % tile_side * steps_per_pixel,
-          pixel / tile_side * steps_per_pixel,
-        )
-      == plane.value_at(
+    word.value_at(left * steps_per_pixel + sample_x[k], top * steps_per_pixel + sample_y[k])
+        +% word.change_to(pixel)
+      == word.value_at(
         left * steps_per_pixel + x_in_tile(pixel, k),
         top * steps_per_pixel + y_in_tile(pixel, k),
       )
@@ -49,11 +46,25 @@ spec fn rounded_up(numerator: Int, denominator: Int) -> Int {
   -(-numerator * (1 << fraction_bits)).floor_div(denominator)
 }
 
+proof fn only_one_value_rounds_up(numerator: Int, denominator: Int, value: Int) {
+  require 0 <= value * denominator - numerator * (1 << fraction_bits) < denominator
+
+  claim value == rounded_up(numerator, denominator)
+}
+
+spec fn are_words_of(high: u64, low: u64, term: Int) -> Bool {
+  high == term.floor_div(1 << low_bits).floor_mod(1 << 64) and low == term.floor_mod(1 << low_bits)
+}
+
 spec fn Plane.has_terms(self, exact: ExactPlane) -> Bool {
   exact.denominator > 0
-    and @at_origin == rounded_up(exact.at_origin, exact.denominator).floor_mod(1 << 64)
-    and @per_x == rounded_up(exact.per_x, exact.denominator).floor_mod(1 << 64)
-    and @per_y == rounded_up(exact.per_y, exact.denominator).floor_mod(1 << 64)
+    and are_words_of(
+      @high.at_origin,
+      @low.at_origin,
+      rounded_up(exact.at_origin, exact.denominator),
+    )
+    and are_words_of(@high.per_x, @low.per_x, rounded_up(exact.per_x, exact.denominator))
+    and are_words_of(@high.per_y, @low.per_y, rounded_up(exact.per_y, exact.denominator))
 }
 
 proof fn the_exact_plane_interpolates(corners: [Point; 3], depths: [Depth; 3], x: Int, y: Int) {
@@ -106,7 +117,7 @@ proof fn a_weighted_sum_is_between(
     <= high * total
 }
 
-// Each term is less than 2^-39 too large, and x and y are under 2^19.
+// Each term is less than 2^-71 too large, and x and y are under 2^19.
 proof fn rounding_adds_little(
   plane: Plane,
   exact: ExactPlane,
@@ -116,6 +127,7 @@ proof fn rounding_adds_little(
   high: Depth,
 ) {
   require plane.has_terms(exact), 0 <= x < 1 << 19, 0 <= y < 1 << 19
+  require exact.denominator <= 1 << 49
   require low * exact.denominator <= exact.numerator_at(x, y) <= high * exact.denominator
 
   spec depth = plane.depth_at(x, y)
@@ -133,19 +145,57 @@ proof fn rounding_adds_little(
 }
 
 proof fn dropping_the_fraction(value: Int, numerator: Int, denominator: Int, low: Int, high: Int) {
-  require denominator > 0, low * denominator <= numerator <= high * denominator
-  require 0 <= value * denominator - numerator * (1 << 39) < denominator * (1 << 20)
+  require 0 < denominator <= 1 << 49, low * denominator <= numerator <= high * denominator
+  require 0 <= value * denominator - numerator * (1 << 71) < denominator * (1 << 20)
 
-  claim low <= value.floor_div(1 << 39) <= high
-  claim Fraction { numerator, denominator }.rounds_to(value.floor_div(1 << 39))
+  claim low <= value.floor_div(1 << 71) <= high
+  claim Fraction { numerator, denominator }.rounds_to(value.floor_div(1 << 71))
 }
 
 proof fn wrapping_is_undone(plane: Plane, at_origin: Int, per_x: Int, per_y: Int, x: Int, y: Int) {
-  require plane.at_origin == at_origin.floor_mod(1 << 64)
-  require plane.per_x == per_x.floor_mod(1 << 64), plane.per_y == per_y.floor_mod(1 << 64)
-  require 0 <= at_origin + per_x * x + per_y * y < 1 << 64
+  require are_words_of(plane.high.at_origin, plane.low.at_origin, at_origin)
+  require are_words_of(plane.high.per_x, plane.low.per_x, per_x)
+  require are_words_of(plane.high.per_y, plane.low.per_y, per_y)
+  require 0 <= x < 1 << 19, 0 <= y < 1 << 19, 0 <= at_origin + per_x * x + per_y * y < 1 << 96
 
-  claim plane.value_at(x, y) == at_origin + per_x * x + per_y * y
+  claim plane.depth_at(x, y) == (at_origin + per_x * x + per_y * y).floor_div(1 << 71)
+
+  unit = 1 << low_bits
+  high = at_origin.floor_div(unit) + per_x.floor_div(unit) * x + per_y.floor_div(unit) * y
+  low = at_origin.floor_mod(unit) + per_x.floor_mod(unit) * x + per_y.floor_mod(unit) * y
+  prove at_origin + per_x * x + per_y * y == high * unit + low
+  prove 0 <= low < 1 << 52
+  prove plane.low.value_at(x, y) == low
+  a_word_wraps_like_its_terms(
+    plane.high,
+    at_origin.floor_div(unit),
+    per_x.floor_div(unit),
+    per_y.floor_div(unit),
+    x,
+    y,
+  )
+  carrying_joins_the_words(high, low)
+}
+
+proof fn a_word_wraps_like_its_terms(
+  word: Linear,
+  at_origin: Int,
+  per_x: Int,
+  per_y: Int,
+  x: Int,
+  y: Int,
+) {
+  require word.at_origin == at_origin.floor_mod(1 << 64)
+  require word.per_x == per_x.floor_mod(1 << 64), word.per_y == per_y.floor_mod(1 << 64)
+
+  claim word.value_at(x, y) == (at_origin + per_x * x + per_y * y).floor_mod(1 << 64)
+}
+
+proof fn carrying_joins_the_words(high: Int, low: Int) {
+  require 0 <= low < 1 << 64, 0 <= high * (1 << 32) + low < 1 << 96
+
+  claim whole_part(u64(high.floor_mod(1 << 64)), u64(low))
+    == (high * (1 << 32) + low).floor_div(1 << 71)
 }
 
 proof fn equal_fractions_have_one_depth(a: Fraction, b: Fraction, a_depth: Int, b_depth: Int) {
