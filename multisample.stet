@@ -90,7 +90,7 @@ pub fn Target.new(width: Side, height: Side, background: Color) -> Target {
 
 // Puts every tile in the cleared form, and forgets all depths.
 pub fn Target.clear(edit self, background: Color) {
-  claim @is_cleared_to(background)
+  claim @width == old @width, @height == old @height, @is_cleared_to(background)
 
   @background = background
   for edit each in @bins { each.clear() }

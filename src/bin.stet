@@ -100,6 +100,9 @@ pub fn Bin.new(area: Rect) -> Bin {
 pub fn Bin.move_out(edit self) -> Bin { replace(edit self, Bin(@area)) }
 
 pub fn Bin.clear(edit self) {
+  // Nothing builds up from one frame to the next.
+  claim identical(self, Bin(old @area))
+
   @slots.clear()
   @depths.clear()
 }

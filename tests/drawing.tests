@@ -63,6 +63,17 @@ test "a clear forgets colors and depths" {
   expect target.samples_at(3, 3) == [blue; 8]
 }
 
+test "a target can be cleared and drawn on for many frames" {
+  var fresh = Target(36, 8, black), target = Target(36, 8, white)
+  traffic = fresh.draw(backdrop(0.5, red))
+  for _ in 0..300 {
+    target.clear(black)
+    expect target.draw(backdrop(0.5, red)) == traffic
+  }
+
+  expect target.resolve() == fresh.resolve()
+}
+
 test "a draw with a bad vertex draws none of its triangles" {
   var target = Target(4, 4, black)
   triangles = backdrop(0.5, red) + backdrop(1.5, blue)
