@@ -70,7 +70,7 @@ The few bits that name a tile's form are taken to be on chip, so they aren't cou
 ## What's proved and what's tested
 
 Proved, for every target and every call that returns:
-- **Compression loses nothing.** A new or cleared target holds only its background. After a draw, each sample has the color and depth that it would have if every sample were stored separately. That covers sorting into bins, the vector rasterizer, the depth test, laying new samples over old ones, and packing.
+- **Compression loses nothing.** A new or cleared target holds only its background, and a clear keeps its size. After a draw, each sample has the color and depth that it would have if every sample were stored separately. That covers sorting into bins, the vector rasterizer, the depth test, laying new samples over old ones, and packing.
 - **A sample shows the nearest triangle that covers it,** by the rounded depths. The earlier one wins a tie, and a sample that's covered is never skipped.
 - **Each pixel of a resolve is the average of that pixel's eight samples,** with each channel rounded to the nearest value.
 - **Every tile is always in the smallest form that holds it.** `tile_map` gives that form, and its bytes are those in the table above. Pixels past the target's border count as copies of the tile's first sample.
@@ -87,11 +87,12 @@ Where those proofs stop:
 Only tested:
 - The byte counts of a whole draw: that it opens each tile that it covers once and no others, knows which had been drawn on, and adds up their traffic.
 - Snapping, the sample positions, and that it's the top-left rule which decides a sample on an edge.
-- `BadVertex`'s fields, `Traffic`'s sums, and `TileMap`'s methods and text.
+- `BadVertex`'s fields and message, `Traffic`'s sums, and `TileMap`'s methods and text.
+- That a thin triangle takes memory for its length, and not for its bounding box.
 
 The main test compares samples, pictures, tile forms and byte counts with those of a plain target that stores every sample (tests/plain.tests), after each flat or shaded draw of random scenes. On real threads, test/full_size.stet checks that a full-HD mesh has no cracks or overlaps, and is the same when it's shaded, or drawn a triangle at a time.
 
-It isn't proved that a call never panics. Indexes and overflow are checked at run time, so asking for a pixel outside the target panics.
+Making a target of an allowed size, `clear` and `tile_map` are proved never to panic, unless memory runs out. That isn't proved of a draw or a resolve, whose indexes and overflow are checked at run time. Asking for a pixel outside the target panics, and so does a side that isn't from 1 to 32,768.
 
 ## Speed and memory
 

@@ -78,6 +78,7 @@ spec fn Target.is_drawn_from(
 
 // Returns a target that's cleared to `background`.
 pub fn Target.new(width: Side, height: Side, background: Color) -> Target {
+  claim never panics
   claim result.width == width, result.height == height, result.is_cleared_to(background)
 
   across = width.ceil_div(bin_side)
@@ -90,6 +91,7 @@ pub fn Target.new(width: Side, height: Side, background: Color) -> Target {
 
 // Puts every tile in the cleared form, and forgets all depths.
 pub fn Target.clear(edit self, background: Color) {
+  claim never panics
   claim @width == old @width, @height == old @height, @is_cleared_to(background)
 
   @background = background
@@ -169,6 +171,7 @@ inline fn Target.resolve_band(self, top: Size, edit band: [Color]) {
 
 // Returns each tile's form and size.
 pub fn Target.tile_map(self) -> TileMap {
+  claim never panics
   claim result.columns == (@width + 3) / 4, result.rows == (@height + 3) / 4
   claim every i, info in result.tiles {
     @is_described_by(info, i % result.columns * 4, i / result.columns * 4)

@@ -116,6 +116,24 @@ test "a target of several bins" (seed: u64) {
   compare_scene(edit rng, width, height, 4, [3.0, 30.0, 90.0])
 }
 
+test "corners at the ends of every range" (seed: u64) {
+  var rng = random.new(seed), pair = Pair(5, 3, 0)
+  (unit, step) = (1.0 / 256.0, 1.0 / 16_777_216.0)
+  positions = [-32_768.0, unit - 32_768.0, -0.0, 5e-324, 1.5625, 32_768.0 - unit, 32_768.0]
+  depths = [-0.0, 5e-324, step, 1.0 - step, 1.0]
+
+  for color in 1..=8 {
+    var corners = [Vertex(0.0, 0.0, 0.0); 3]
+    for edit corner in corners {
+      corner.x = positions[rng.below(positions.size)]
+      corner.y = positions[rng.below(positions.size)]
+      corner.z = depths[rng.below(depths.size)]
+    }
+
+    pair.draw([Triangle { corners, color: u32(color) }])
+  }
+}
+
 test "a slope that's barely in front of a level triangle" {
   // At the first sample of pixel (3, 3), the slope's depth is a hair under 625 steps.
   corners = [exactly(0, 0, 0), exactly(265_453, 0, 139_798), exactly(0, 266_229, 45_430)]
