@@ -271,6 +271,7 @@ pub proof fn triangles_tie_on_a_shared_edge(
   [at_a, at_b, at_c, at_d] = depths
   depth_is_exact([a, b, c], [at_a, at_b, at_c], x, y)
   depth_is_exact([a, b, d], [at_a, at_b, at_d], x, y)
+  exact_depths_agree_on_an_edge(corners, depths, x, y)
   equal_fractions_have_one_depth(
     exact_depth([a, b, c], [at_a, at_b, at_c], x, y),
     exact_depth([a, b, d], [at_a, at_b, at_d], x, y),

@@ -198,6 +198,35 @@ proof fn carrying_joins_the_words(high: Int, low: Int) {
     == (high * (1 << 32) + low).floor_div(1 << 71)
 }
 
+proof fn exact_depths_agree_on_an_edge(corners: [Point; 4], depths: [Depth; 4], x: Int, y: Int) {
+  require weight(corners[0], corners[1], x, y) == 0
+
+  spec first =
+    exact_depth([corners[0], corners[1], corners[2]], [depths[0], depths[1], depths[2]], x, y)
+  spec second =
+    exact_depth([corners[0], corners[1], corners[3]], [depths[0], depths[1], depths[3]], x, y)
+  claim first.numerator * second.denominator == second.numerator * first.denominator
+
+  // Only a and b have any weight, and their weights have the same ratio in both triangles.
+  [a, b, c, d] = corners
+  prove double_area(a, b, c) == weight(b, c, x, y) + weight(c, a, x, y)
+  prove double_area(a, b, d) == weight(b, d, x, y) + weight(d, a, x, y)
+  prove weight(b, c, x, y) * weight(d, a, x, y) - weight(c, a, x, y) * weight(b, d, x, y)
+    == weight(a, b, x, y) * weight(c, d, x, y)
+  equal_ratios_give_one_mean(
+    (depths[0], depths[1]),
+    (weight(b, c, x, y), weight(c, a, x, y)),
+    (weight(b, d, x, y), weight(d, a, x, y)),
+  )
+}
+
+proof fn equal_ratios_give_one_mean(values: (Int, Int), weights: (Int, Int), others: (Int, Int)) {
+  require weights.0 * others.1 == weights.1 * others.0
+
+  claim (values.0 * weights.0 + values.1 * weights.1) * (others.0 + others.1)
+    == (values.0 * others.0 + values.1 * others.1) * (weights.0 + weights.1)
+}
+
 proof fn equal_fractions_have_one_depth(a: Fraction, b: Fraction, a_depth: Int, b_depth: Int) {
   require a.numerator * b.denominator == b.numerator * a.denominator
   require a.rounds_to(a_depth), b.rounds_to(b_depth)
