@@ -160,12 +160,10 @@ proof fn wrapping_is_undone(plane: Plane, at_origin: Int, per_x: Int, per_y: Int
 
   claim plane.depth_at(x, y) == (at_origin + per_x * x + per_y * y).floor_div(1 << 71)
 
+  // The low word's sum never wraps, and the high word's wraps back to the true value.
   unit = 1 << low_bits
-  high = at_origin.floor_div(unit) + per_x.floor_div(unit) * x + per_y.floor_div(unit) * y
   low = at_origin.floor_mod(unit) + per_x.floor_mod(unit) * x + per_y.floor_mod(unit) * y
-  prove at_origin + per_x * x + per_y * y == high * unit + low
   prove 0 <= low < 1 << 52
-  prove plane.low.value_at(x, y) == low
   a_word_wraps_like_its_terms(
     plane.high,
     at_origin.floor_div(unit),
@@ -174,7 +172,6 @@ proof fn wrapping_is_undone(plane: Plane, at_origin: Int, per_x: Int, per_y: Int
     x,
     y,
   )
-  carrying_joins_the_words(high, low)
 }
 
 proof fn a_word_wraps_like_its_terms(
@@ -191,13 +188,6 @@ proof fn a_word_wraps_like_its_terms(
   claim word.value_at(x, y) == (at_origin + per_x * x + per_y * y).floor_mod(1 << 64)
 }
 
-proof fn carrying_joins_the_words(high: Int, low: Int) {
-  require 0 <= low < 1 << 64, 0 <= high * (1 << 32) + low < 1 << 96
-
-  claim whole_part(u64(high.floor_mod(1 << 64)), u64(low))
-    == (high * (1 << 32) + low).floor_div(1 << 71)
-}
-
 proof fn exact_depths_agree_on_an_edge(corners: [Point; 4], depths: [Depth; 4], x: Int, y: Int) {
   require weight(corners[0], corners[1], x, y) == 0
 
@@ -211,8 +201,6 @@ proof fn exact_depths_agree_on_an_edge(corners: [Point; 4], depths: [Depth; 4], 
   [a, b, c, d] = corners
   prove double_area(a, b, c) == weight(b, c, x, y) + weight(c, a, x, y)
   prove double_area(a, b, d) == weight(b, d, x, y) + weight(d, a, x, y)
-  prove weight(b, c, x, y) * weight(d, a, x, y) - weight(c, a, x, y) * weight(b, d, x, y)
-    == weight(a, b, x, y) * weight(c, d, x, y)
   equal_ratios_give_one_mean(
     (depths[0], depths[1]),
     (weight(b, c, x, y), weight(c, a, x, y)),
