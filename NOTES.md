@@ -4,6 +4,7 @@
 - **What does "single-color" cover?** Here it's one color for the whole tile. A shaded tile with one color in each pixel is indexed, with lists of one.
 - **What cache do the byte counts assume?** Here a tile stays on chip for a whole draw, as in a binning GPU, and nothing stays between draws. To count with no cache, draw one triangle at a time.
 - **May a tile shrink before the next clear?** The spec only says when it may expand. Here it takes the smallest form after every draw.
+- **May triangles that fold over a shared edge both test a sample on it?** Here they do, as on a GPU, since they're on the same side of it. They tie, so the later one never paints it, but its draw still reads the tile's depths. To rule that out, callers would have to say which triangles are neighbors.
 
 ## Rules that must always hold
 1. My picture is exactly the one I'd get with every sample stored separately.
