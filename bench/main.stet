@@ -25,7 +25,12 @@ fn time_frames(name: Str, triangles: [Triangle], per_draw: Int) {
   for _ in 0..7 {
     start = Clock.monotonic()
     target.clear(0)
-    for batch in triangles.chunks(per_draw) { checksum += u64(target.draw(batch).total()) }
+    for batch in triangles.chunks(per_draw) {
+      // This leaves out how depths are compressed, so that it can be compared with older runs.
+      traffic = target.draw(batch)
+      checksum += u64(traffic.color.total() + traffic.uncompressed_depth.total())
+    }
+
     drawn = Clock.monotonic()
     picture = target.resolve()
     (drawing, resolving) = (min(drawing, drawn - start), min(resolving, Clock.monotonic() - drawn))

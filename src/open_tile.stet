@@ -78,6 +78,7 @@ pub inline fn OpenTile.close(
   claim result.color.read == if loads { (old colors).bytes() } else { 0 }
   claim result.color.written == if stores { colors.bytes() } else { 0 }
   claim result.depth.read == uncompressed_size, result.depth.written == if stores { 512 } else { 0 }
+  claim result.uncompressed_depth == result.depth
   claim result.uncompressed_color.read == if loads { uncompressed_size } else { 0 }
   claim result.uncompressed_color.written == result.depth.written
 
@@ -94,6 +95,7 @@ pub inline fn OpenTile.close(
 
   var traffic = Traffic {}
   if @was_drawn_on { traffic.depth.read = full_tile_bytes }
+  traffic.uncompressed_depth = traffic.depth
   if @painted.is_empty() { return traffic }
 
   if @painted != visible {
@@ -107,6 +109,7 @@ pub inline fn OpenTile.close(
   traffic.color.written = colors.bytes()
   traffic.uncompressed_color.written = full_tile_bytes
   traffic.depth.written = full_tile_bytes
+  traffic.uncompressed_depth.written = full_tile_bytes
   traffic
 }
 

@@ -13,8 +13,9 @@ pub data Traffic {
   color: Transfer = Transfer {},
   depth: Transfer = Transfer {},
 
-  // For comparison: what `color` would be if every tile that's been drawn on were expanded.
+  // For comparison: what those would be if every tile that's been drawn on were expanded.
   uncompressed_color: Transfer = Transfer {},
+  uncompressed_depth: Transfer = Transfer {},
 }
 
 // All the bytes that really moved.
@@ -24,4 +25,5 @@ pub fn Traffic.add(edit self, other: Traffic) {
   @color.add(other.color)
   @depth.add(other.depth)
   @uncompressed_color.add(other.uncompressed_color)
+  @uncompressed_depth.add(other.uncompressed_depth)
 }

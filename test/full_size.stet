@@ -56,7 +56,10 @@ fn check_mesh() {
   check(together.resolve() == backward.resolve(), "the picture is the same however it's drawn")
   check(together.tile_map() == backward.tile_map(), "the forms are the same however it's drawn")
   check(traffic.color.written == together.tile_map().bytes(), "each tile's colors are counted")
-  check(traffic.depth.written == width * height * 8 * 4, "each sample's depth is counted")
+  check(
+    traffic.uncompressed_depth.written == width * height * 8 * 4,
+    "each sample's depth is counted",
+  )
 
   var shaded = Target(width, height, 0)
   blank = triangles.map(triangle => Triangle { ..triangle, color: 0 })

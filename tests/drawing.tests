@@ -29,7 +29,7 @@ test "the earlier of two coplanar triangles wins every sample, even on a slope o
   (first, second) = each((small, large), (large, small))
   var target = Target(24, 24, black)
   _ = target.draw([first])
-  expect target.draw([second]).depth == Transfer { read: 36 * 512, written: 0 }
+  expect target.draw([second]).uncompressed_depth == Transfer { read: 36 * 512, written: 0 }
   expect target.resolve().pixels == List.filled(24 * 24, first.color)
 }
 

@@ -7,7 +7,7 @@ import tasks
 fn draw_within(bytes: Int, width: Int, height: Int, triangles: [Triangle]) -> Int {
   tasks.isolated(limits: tasks.Limits { memory: bytes }, () => {
     var target = Target(width, height, 0)
-    target.draw(triangles).depth.written / 512
+    target.draw(triangles).uncompressed_depth.written / 512
   })
 }
 

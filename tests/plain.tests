@@ -48,10 +48,15 @@ fn PlainTarget.traffic_since(self, before: PlainTarget) -> Traffic {
   for pixels in @tiles() {
     samples = @samples_in(pixels)
     old_size = if before.samples_in(pixels).any(each => each.depth is not none) { 512 } else { 0 }
-    if samples.any(each => each.is_covered) { traffic.depth.read += old_size }
+    if samples.any(each => each.is_covered) {
+      traffic.depth.read += old_size
+      traffic.uncompressed_depth.read += old_size
+    }
+
     if not samples.any(each => each.is_painted) { continue }
 
     traffic.depth.written += 512
+    traffic.uncompressed_depth.written += 512
     traffic.color.written += @smallest_form(pixels).bytes
     traffic.uncompressed_color.written += 512
     if not samples.all(each => each.is_painted) {

@@ -12,8 +12,12 @@ fn red_tile() -> Target {
 test "a cleared tile costs nothing to read" {
   var target = red_tile()
   target.clear(black)
-  expect target.draw(sliver(0))
-    == Traffic { color: moved(0, 100), depth: moved(0, 512), uncompressed_color: moved(0, 512) }
+  expect target.draw(sliver(0)) == Traffic {
+    color: moved(0, 100),
+    depth: moved(0, 512),
+    uncompressed_color: moved(0, 512),
+    uncompressed_depth: moved(0, 512),
+  }
 }
 
 test "a draw that covers no sample moves nothing" {
@@ -25,13 +29,18 @@ test "a draw that covers no sample moves nothing" {
 
 test "a hidden draw only reads depths" {
   var target = red_tile()
-  expect target.draw(backdrop(0.75, blue)) == Traffic { depth: moved(512, 0) }
+  expect target.draw(backdrop(0.75, blue))
+    == Traffic { depth: moved(512, 0), uncompressed_depth: moved(512, 0) }
 }
 
 test "a draw that paints a whole tile doesn't read its colors" {
   var target = red_tile()
-  expect target.draw(backdrop(0.25, blue))
-    == Traffic { color: moved(0, 4), depth: moved(512, 512), uncompressed_color: moved(0, 512) }
+  expect target.draw(backdrop(0.25, blue)) == Traffic {
+    color: moved(0, 4),
+    depth: moved(512, 512),
+    uncompressed_color: moved(0, 512),
+    uncompressed_depth: moved(512, 512),
+  }
 }
 
 test "each draw reads a tile in its old form and writes it in its new one" {
@@ -44,6 +53,7 @@ test "each draw reads a tile in its old form and writes it in its new one" {
 
   expect frame.total() == 316 + 824 + 4 * 1024
   expect frame.uncompressed_color.total() == 4 * 1024
+  expect frame.uncompressed_depth == moved(4 * 512, 4 * 512)
 }
 
 test "the triangles of one draw share a tile's load and store" {
