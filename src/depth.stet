@@ -280,7 +280,7 @@ pub proof fn triangles_tie_on_a_shared_edge(
   )
 }
 
-spec fn is_on_plane(corners: [Point; 3], depths: [Depth; 3], at: Point, depth: Depth) -> Bool {
+pub spec fn is_on_plane(corners: [Point; 3], depths: [Depth; 3], at: Point, depth: Depth) -> Bool {
   [a, b, c] = corners
   depth * double_area(a, b, c)
     == depths[0] * double_area(at, b, c)

@@ -12,7 +12,7 @@ import ./grid {
 pub const max_coordinate = 32_768
 pub const units_per_pixel = 256
 pub const units_per_step = units_per_pixel / steps_per_pixel
-const max_units = max_coordinate * units_per_pixel
+pub const max_units = max_coordinate * units_per_pixel
 
 pub type Units = Int where -max_units <= it <= max_units
 pub type PixelCoordinate = Int where 0 <= it < max_coordinate
