@@ -89,7 +89,7 @@ pub spec fn Plane.depth_at(self, x: Int, y: Int) -> Int {
   whole_part(@high.value_at(x, y), @low.value_at(x, y))
 }
 
-spec fn Plane.depth_in_tile(self, left: Int, top: Int, pixel: Int, k: Int) -> Int {
+pub spec fn Plane.depth_in_tile(self, left: Int, top: Int, pixel: Int, k: Int) -> Int {
   require 0 <= pixel < tile_pixels, 0 <= k < samples_per_pixel
 
   @depth_at(
@@ -137,6 +137,32 @@ pub simd fn Plane.test_and_store(
   })
 
   nearer
+}
+
+// Stores the plane's depth in the covered samples, whatever they held.
+pub simd fn Plane.store(
+  self,
+  left: PixelCoordinate,
+  top: PixelCoordinate,
+  covered: Mask,
+  edit depths: TileSamples,
+) {
+  claim every pixel in 0..tile_pixels {
+    every k in 0..samples_per_pixel {
+      depths[pixel][k]
+        == if covered.has(pixel, k) {
+          @depth_in_tile(left, top, pixel, k)
+        } else {
+          (old depths)[pixel][k]
+        }
+    }
+  }
+
+  (first_high, first_low) = (@high.at_samples(left, top), @low.at_samples(left, top))
+  covered.each_pixel((pixel, samples) => {
+    on_plane = @depths_in_pixel(first_high, first_low, pixel)
+    depths[pixel] = select(samples, on_plane, depths[pixel])
+  })
 }
 
 // The word's value at each sample of a pixel.

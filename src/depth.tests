@@ -67,6 +67,10 @@ fn check_tile(points: [Point; 3], at_corners: [Depth; 3], left: Int, top: Int) -
   covered = shape.coverage(left, top)
   expect Plane(points, at_corners).test_and_store(left, top, covered, edit depths) == covered
 
+  var untested = copy cleared_depths
+  Plane(points, at_corners).store(left, top, covered, edit untested)
+  expect untested == depths
+
   for i in 0..128 {
     (pixel, k) = (i / 8, i % 8)
     if depths[pixel][k] == cleared_depth { continue }

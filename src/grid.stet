@@ -150,6 +150,16 @@ pub inline fn Mask.intersection(self, other: Mask) -> Mask {
   Mask { halves: [@halves[0] & other.halves[0], @halves[1] & other.halves[1]] }
 }
 
+pub inline fn Mask.without(self, other: Mask) -> Mask {
+  claim every pixel in 0..tile_pixels {
+    every k in 0..samples_per_pixel {
+      result.has(pixel, k) == (@has(pixel, k) and not other.has(pixel, k))
+    }
+  }
+
+  Mask { halves: [@halves[0] & ~other.halves[0], @halves[1] & ~other.halves[1]] }
+}
+
 // Visits each pixel that has a sample in the set, with its number and those samples.
 pub inline fn Mask.each_pixel(self, visit: fn(Int, u8)) {
   // Most of a large triangle's tiles are full, and their masks then fold away.

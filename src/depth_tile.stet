@@ -1,0 +1,158 @@
+// The four forms in which a tile's depths are stored.
+
+import ./depth { cleared_depth, cleared_depths }
+import ./facet { Facet, facet_bytes }
+import ./grid {
+  Mask, TileSamples, all_samples, full_tile_bytes, no_samples, samples_per_pixel, tile_pixels,
+}
+import ./outline { PixelCoordinate }
+
+// An index of 0 says that a sample isn't drawn, so three bits can choose among seven planes.
+const index_bits = 3
+const max_planes = (1 << index_bits) - 1
+const index_bytes = index_bits * tile_pixels
+
+// From smallest to largest.
+pub type DepthForm = cleared | single_plane | indexed | expanded
+
+pub type DepthTile =
+  | cleared
+  | single_plane(Facet)
+  | indexed(Box<Indexed>)
+  | expanded(Box<TileSamples>)
+
+// A sample whose index is n lies on `planes[n - 1]`.
+pub type Indexed { indices: Indices, planes: List<Facet> }
+  claim @planes.size <= max_planes
+
+// Each mask has one bit of every sample's index, from the lowest bit to the highest.
+type Indices { bits: [Mask; index_bits] = [no_samples; index_bits] }
+
+spec fn Indices.of_sample(self, pixel: Int, k: Int) -> Int {
+  Int(@bits[0].has(pixel, k)) + 2 * Int(@bits[1].has(pixel, k)) + 4 * Int(@bits[2].has(pixel, k))
+}
+
+inline fn Indices.samples_with(self, index: Int) -> Mask {
+  proved require 0 <= index <= max_planes
+  claim every pixel in 0..tile_pixels {
+    every k in 0..samples_per_pixel { result.has(pixel, k) == (@of_sample(pixel, k) == index) }
+  }
+
+  var samples = all_samples
+  for bit in 0..index_bits {
+    samples = if ((index >> bit) & 1) != 0 {
+      samples.intersection(@bits[bit])
+    } else {
+      samples.without(@bits[bit])
+    }
+  }
+
+  samples
+}
+
+inline fn Indices.set(edit self, samples: Mask, index: Int) {
+  proved require 0 <= index <= max_planes
+  claim every pixel in 0..tile_pixels {
+    every k in 0..samples_per_pixel {
+      @of_sample(pixel, k)
+        == if samples.has(pixel, k) { index } else { (old self).of_sample(pixel, k) }
+    }
+  }
+
+  for bit in 0..index_bits {
+    @bits[bit] = if ((index >> bit) & 1) != 0 {
+      @bits[bit].union(samples)
+    } else {
+      @bits[bit].without(samples)
+    }
+  }
+}
+
+// Some of a tile's samples, and the plane that they lie on.
+pub data Layer { facet: Facet, samples: Mask }
+
+// The plane that a tile stores for sample k of a pixel.
+pub spec fn DepthTile.facet(self, pixel: Int, k: Int) -> Facet? {
+  match self {
+    :cleared | :expanded(_) => none
+    :single_plane(facet) => facet
+    :indexed(indexed) => indexed.planes.get(indexed.indices.of_sample(pixel, k) - 1)
+  }
+}
+
+// The depth that the tile at (left, top) stores for sample k of a pixel.
+pub spec fn DepthTile.depth(self, left: Int, top: Int, pixel: Int, k: Int) -> Int {
+  require 0 <= pixel < tile_pixels, 0 <= k < samples_per_pixel
+
+  if self is :expanded(depths) { return depths.value[pixel][k] }
+  facet = @facet(pixel, k) else return cleared_depth
+  facet.plane().depth_in_tile(left, top, pixel, k)
+}
+
+// Stores the visible samples in the first form that holds them, or returns none if they lie on too
+// many planes. A sample that's in no layer isn't drawn.
+pub fn DepthTile.pack(layers: [Layer], visible: Mask) -> DepthTile? {
+  var indices = Indices {}, planes = List<Facet>()
+  for layer in layers {
+    samples = layer.samples.intersection(visible)
+    if samples.is_empty() { continue }
+
+    position = planes.find_where(plane => plane.shares_plane_with(layer.facet)) else planes.size
+    if position == planes.size { planes.push(layer.facet) }
+    if planes.size > max_planes { return none }
+    indices.set(samples, position + 1)
+  }
+
+  if planes.is_empty() { return :cleared }
+  if visible.without(indices.samples_with(1)).is_empty() { return :single_plane(planes[0]) }
+  :indexed(Box.of(Indexed { indices, planes }))
+}
+
+// Returns a layer for each plane. An expanded tile has forgotten its planes, so it has none.
+pub fn DepthTile.layers(self) -> List<Layer> {
+  match self {
+    :cleared | :expanded(_) => []
+    :single_plane(facet) => [Layer { facet, samples: all_samples }]
+    :indexed(indexed) => List.filled_by(indexed.planes.size, i => {
+      Layer { facet: indexed.planes[i], samples: indexed.indices.samples_with(i + 1) }
+    })
+  }
+}
+
+// Works out each sample's depth, for the tile that starts at the pixel (left, top).
+pub fn DepthTile.unpack(self, left: PixelCoordinate, top: PixelCoordinate) -> TileSamples {
+  claim every pixel in 0..tile_pixels {
+    every k in 0..samples_per_pixel { result[pixel][k] == @depth(left, top, pixel, k) }
+  }
+
+  var depths = copy cleared_depths
+  match self {
+    :cleared => {}
+    :single_plane(facet) => facet.plane().store(left, top, all_samples, edit depths)
+    :indexed(indexed) => for i, facet in indexed.planes {
+      facet.plane().store(left, top, indexed.indices.samples_with(i + 1), edit depths)
+    }
+    :expanded(stored) => depths = stored.value
+  }
+
+  depths
+}
+
+pub fn DepthTile.form(self) -> DepthForm {
+  match self {
+    :cleared => :cleared
+    :single_plane(_) => :single_plane
+    :indexed(_) => :indexed
+    :expanded(_) => :expanded
+  }
+}
+
+// The bytes that it takes to load or store this tile.
+pub fn DepthTile.bytes(self) -> Int {
+  match self {
+    :cleared => 0
+    :single_plane(_) => facet_bytes
+    :indexed(indexed) => index_bytes + facet_bytes * indexed.planes.size
+    :expanded(_) => full_tile_bytes
+  }
+}
