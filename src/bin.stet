@@ -3,12 +3,14 @@
 
 part proofs/bin
 
-import ./depth { cleared_depth, cleared_depths }
+import ./depth { cleared_depth }
+import ./depth_tile { DepthTile }
 import ./grid {
   Color, Mask, PixelSamples, Rect, Sample, TileSamples, all_samples, no_samples, samples_per_pixel,
   splat, steps_per_pixel, tile_pixels, tile_side, x_in_tile, y_in_tile,
 }
 import ./nearest { Stored, depth_of, nearest_of }
+import ./open_depths { OpenDepths }
 import ./open_tile { OpenTile }
 import ./outline { PixelCoordinate, max_coordinate }
 import ./picture { average, average_tile, copy_block }
@@ -29,19 +31,9 @@ pub type Bin {
 
   // This is empty until a draw reaches the bin.
   slots: List<Slot> = [],
-
-  // The depths of each tile that's been drawn on, in the order they were first needed.
-  depths: List<TileSamples> = [],
 }
   claim is_bin_area(@area)
   claim @slots.size == 0 or @slots.size == tiles_per_bin
-
-  // No two tiles share their depths.
-  claim every i, slot in @slots {
-    if slot.depths_at is some(at) {
-      at < @depths.size and every j, other in @slots { j == i or other.depths_at != slot.depths_at }
-    }
-  }
 
 fn is_bin_area(area: Rect) -> Bool {
   claim never panics
@@ -54,8 +46,7 @@ fn is_bin_area(area: Rect) -> Bool {
     and area.bottom - area.top <= bin_side
 }
 
-// `depths_at` is the tile's position in `depths`, or none while its depths are cleared.
-type Slot { colors: Tile = :cleared, depths_at: u8? = none }
+type Slot { colors: Tile = :cleared, depths: DepthTile = :cleared }
 
 const cleared_tile: Tile = :cleared
 
@@ -76,7 +67,7 @@ spec fn Bin.color(self, background: Color, at: Sample) -> Color {
 
 spec fn Bin.depth(self, at: Sample) -> Int {
   slot = @slots.get(tile_number(at.x, at.y)) else return cleared_depth
-  if slot.depths_at is some(position) { @depths[position][at.pixel()][at.k] } else { cleared_depth }
+  slot.depths.depth(at.x - at.x % tile_side, at.y - at.y % tile_side, at.pixel(), at.k)
 }
 
 // Whether every tile is as small as it can be.
@@ -104,7 +95,6 @@ pub fn Bin.clear(edit self) {
   claim identical(self, Bin(old @area))
 
   @slots.clear()
-  @depths.clear()
 }
 
 // Returns the tile that has this pixel of the target.
@@ -151,7 +141,6 @@ pub simd fn Bin.draw(
   var open = OpenTiles {}
   open.list.reserve(tiles_per_bin)
 
-  spec before = self
   proof a_cleared_tile_is_compact(background)
   prove if (old self).is_compact(background) { @is_compact(background) }
   prove every at: Sample {
@@ -162,11 +151,10 @@ pub simd fn Bin.draw(
   for position, number in queue {
     invariant every at: Sample {
       if @area.has(at.x, at.y) {
-        if nearest_of(triangles, queue[..position], at) is some(hit)
-            and hit.depth < before.depth(at) {
-          @depth(at) == hit.depth and open.color(at) == some(shade(hit.fragment(at)))
+        if nearest_of(triangles, queue[..position], at) is some(hit) and hit.depth < @depth(at) {
+          open.depth(self, at) == hit.depth and open.color(at) == some(shade(hit.fragment(at)))
         } else {
-          @depth(at) == before.depth(at) and open.color(at) is none
+          open.depth(self, at) == @depth(at) and open.color(at) is none
         }
       }
     }
@@ -186,21 +174,23 @@ pub simd fn Bin.draw(
   @close_all(open, background)
 }
 
-// Tests and stores the triangle's depths, and paints the samples that it wins in `open`.
+// Tests the triangle's depths, and gives it the samples that it wins in `open`.
 inline fn Bin.draw_triangle(
-  edit self,
+  self,
   edit open: OpenTiles,
   triangle: Prepared,
   color_at: fn(Int, Int) -> Color,
 ) {
   proved require open.belongs_to(self)
-  claim open.belongs_to(self), @has_colors_of(old self)
+  claim open.belongs_to(self)
   claim every at: Sample {
     if @area.has(at.x, at.y) {
-      if (old self).lets_in(triangle, at) {
-        @depth(at) == depth_of(triangle, at) and open.color(at) == some(color_at(at.x, at.y))
+      if (old open).lets_in(self, triangle, at) {
+        open.depth(self, at) == depth_of(triangle, at)
+          and open.color(at) == some(color_at(at.x, at.y))
       } else {
-        @depth(at) == (old self).depth(at) and open.color(at) == (old open).color(at)
+        open.depth(self, at) == (old open).depth(self, at)
+          and open.color(at) == (old open).color(at)
       }
     }
   }
@@ -208,10 +198,12 @@ inline fn Bin.draw_triangle(
   triangle.outline.bounds.intersection(@area).each_tile((left, top) => {
     invariant every at: Sample {
       if @area.has(at.x, at.y) {
-        if at.is_before_tile(left, top) and (old self).lets_in(triangle, at) {
-          @depth(at) == depth_of(triangle, at) and open.color(at) == some(color_at(at.x, at.y))
+        if at.is_before_tile(left, top) and (old open).lets_in(self, triangle, at) {
+          open.depth(self, at) == depth_of(triangle, at)
+            and open.color(at) == some(color_at(at.x, at.y))
         } else {
-          @depth(at) == (old self).depth(at) and open.color(at) == (old open).color(at)
+          open.depth(self, at) == (old open).depth(self, at)
+            and open.color(at) == (old open).color(at)
         }
       }
     }
@@ -221,7 +213,7 @@ inline fn Bin.draw_triangle(
 }
 
 inline fn Bin.draw_in_tile(
-  edit self,
+  self,
   edit open: OpenTiles,
   triangle: Prepared,
   left: PixelCoordinate,
@@ -229,13 +221,15 @@ inline fn Bin.draw_in_tile(
   color_at: fn(Int, Int) -> Color,
 ) {
   proved require open.belongs_to(self), @has_tile(left, top)
-  claim open.belongs_to(self), @has_colors_of(old self)
+  claim open.belongs_to(self)
   claim every at: Sample {
     if @area.has(at.x, at.y) {
-      if at.is_in_tile(left, top) and (old self).lets_in(triangle, at) {
-        @depth(at) == depth_of(triangle, at) and open.color(at) == some(color_at(at.x, at.y))
+      if at.is_in_tile(left, top) and (old open).lets_in(self, triangle, at) {
+        open.depth(self, at) == depth_of(triangle, at)
+          and open.color(at) == some(color_at(at.x, at.y))
       } else {
-        @depth(at) == (old self).depth(at) and open.color(at) == (old open).color(at)
+        open.depth(self, at) == (old open).depth(self, at)
+          and open.color(at) == (old open).color(at)
       }
     }
   }
@@ -252,38 +246,26 @@ inline fn Bin.draw_in_tile(
 
   position = @open(edit open, left, top)
   edit tile = open.list[position]
-  nearer = triangle.plane.test_and_store(left, top, covered, edit @depths[tile.depths_at])
+  nearer = tile.depths.test_and_store(triangle, covered)
   tile.paint(nearer, color_at)
 }
 
 // Returns the tile's position in `open`, and first adds it if it isn't there.
-inline fn Bin.open(
-  edit self,
-  edit open: OpenTiles,
-  left: PixelCoordinate,
-  top: PixelCoordinate,
-) -> u8 {
+inline fn Bin.open(self, edit open: OpenTiles, left: PixelCoordinate, top: PixelCoordinate) -> u8 {
   proved require open.belongs_to(self), @has_tile(left, top)
-  claim open.belongs_to(self), @has_colors_of(old self)
+  claim open.belongs_to(self)
   claim open.positions[tile_number(left, top)] == some(result)
   claim open.list[result].left == left, open.list[result].top == top
   claim every at: Sample {
-    @depth(at) == (old self).depth(at) and open.color(at) == (old open).color(at)
+    open.depth(self, at) == (old open).depth(self, at) and open.color(at) == (old open).color(at)
   }
 
   number = tile_number(left, top)
   if open.positions[number] is some(position) { return position }
 
-  was_drawn_on = @slots[number].depths_at is not none
-  depths_at = @slots[number].depths_at else u8(@depths.size)
-  if not was_drawn_on {
-    @depths.push(cleared_depths)
-    @slots[number].depths_at = depths_at
-  }
-
   position = u8(open.list.size)
   open.positions[number] = position
-  open.list.push(OpenTile { left, top, depths_at, was_drawn_on })
+  open.list.push(OpenTile { left, top, depths: OpenDepths(@slots[number].depths, left, top) })
   position
 }
 
@@ -293,7 +275,7 @@ inline fn Bin.close_all(edit self, take open: OpenTiles, background: Color) -> T
   claim if (old self).is_compact(background) { @is_compact(background) }
   claim every at: Sample {
     if @area.has(at.x, at.y) {
-      @depth(at) == (old self).depth(at)
+      @depth(at) == (old open).depth(old self, at)
         and @color(background, at) == ((old open).color(at) else (old self).color(background, at))
     }
   }
@@ -302,27 +284,28 @@ inline fn Bin.close_all(edit self, take open: OpenTiles, background: Color) -> T
   for position, edit tile in open.list {
     invariant @slots.size == tiles_per_bin
     invariant if (old self).is_compact(background) { @is_compact(background) }
-    invariant every number, slot in @slots { slot.depths_at == (old @slots)[number].depths_at }
     invariant every i in position..open.list.size { identical(open.list[i], (old open).list[i]) }
     invariant every at: Sample {
       if @area.has(at.x, at.y) {
         is_closed = (old open).positions[tile_number(at.x, at.y)] is some(i) and i < position
-        @color(background, at)
-          == if is_closed and (old open).color(at) is some(color) {
-            color
-          } else {
-            (old self).color(background, at)
-          }
+        @depth(at)
+            == (if is_closed { (old open).depth(old self, at) } else { (old self).depth(at) })
+          and @color(background, at)
+            == if is_closed and (old open).color(at) is some(color) {
+              color
+            } else {
+              (old self).color(background, at)
+            }
       }
     }
 
     proof samples_of_a_tile(old self, tile.left, tile.top)
     visible = @visible_samples(tile.left, tile.top)
-    edit colors = @slots[tile_number(tile.left, tile.top)].colors
-    traffic.add(tile.close(edit colors, visible, background))
+    edit slot = @slots[tile_number(tile.left, tile.top)]
+    traffic.add(tile.close(edit slot.colors, edit slot.depths, visible, background))
     proof if not tile.painted.is_empty() {
       a_padded_tile_is_compact(
-        colors,
+        slot.colors,
         tile.samples,
         background,
         @area.right - tile.left,

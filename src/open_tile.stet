@@ -1,9 +1,11 @@
 // A tile while it's on chip, where a draw paints its samples before they're packed again.
 
+import ./depth_tile { DepthTile }
 import ./grid {
   Color, Mask, TileSamples, all_samples, full_tile_bytes, no_samples, samples_per_pixel, select,
   splat, tile_pixels, tile_side,
 }
+import ./open_depths { OpenDepths }
 import ./outline { PixelCoordinate }
 import ./tile { Tile }
 import ./traffic { Traffic }
@@ -12,8 +14,7 @@ import ./traffic { Traffic }
 pub data OpenTile {
   left: PixelCoordinate,
   top: PixelCoordinate,
-  depths_at: u8,
-  was_drawn_on: Bool,
+  depths: OpenDepths,
 
   // The draw's new colors. Only the samples in `painted` mean anything.
   painted: Mask = no_samples,
@@ -51,10 +52,12 @@ pub inline fn OpenTile.paint(edit self, mask: Mask, color_at: fn(Int, Int) -> Co
   })
 }
 
-// Lays the new colors over the old ones, packs the result, and returns the tile's traffic.
+// Lays the new colors over the old ones, packs those and the depths, and returns the tile's
+// traffic.
 pub inline fn OpenTile.close(
   edit self,
   edit colors: Tile,
+  edit depths: DepthTile,
   visible: Mask,
   background: Color,
 ) -> Traffic {
@@ -71,16 +74,20 @@ pub inline fn OpenTile.close(
     }
   }
 
+  claim if not @painted.is_empty() { identical(depths, @depths.pack(visible)) }
+
   // README.md's rules for counting bytes.
   spec stores = not (old @painted).is_empty()
   spec loads = stores and old @painted != visible
-  spec uncompressed_size = if old @was_drawn_on { 512 } else { 0 }
+  spec uncompressed_size = if old depths is :cleared { 0 } else { 512 }
   claim result.color.read == if loads { (old colors).bytes() } else { 0 }
   claim result.color.written == if stores { colors.bytes() } else { 0 }
-  claim result.depth.read == uncompressed_size, result.depth.written == if stores { 512 } else { 0 }
-  claim result.uncompressed_depth == result.depth
+  claim result.depth.read == (old depths).bytes()
+  claim result.depth.written == if stores { depths.bytes() } else { 0 }
+  claim result.uncompressed_depth.read == uncompressed_size
+  claim result.uncompressed_depth.written == if stores { 512 } else { 0 }
   claim result.uncompressed_color.read == if loads { uncompressed_size } else { 0 }
-  claim result.uncompressed_color.written == result.depth.written
+  claim result.uncompressed_color.written == result.uncompressed_depth.written
 
   claim if stores {
     colors.is_smallest_for(@samples, background)
@@ -91,16 +98,17 @@ pub inline fn OpenTile.close(
   }
 
   // No tile changes without being paid for.
-  claim stores or identical(colors, old colors)
+  claim stores or identical(colors, old colors) and identical(depths, old depths)
 
   var traffic = Traffic {}
-  if @was_drawn_on { traffic.depth.read = full_tile_bytes }
-  traffic.uncompressed_depth = traffic.depth
+  was_drawn_on = depths is not :cleared
+  traffic.depth.read = depths.bytes()
+  if was_drawn_on { traffic.uncompressed_depth.read = full_tile_bytes }
   if @painted.is_empty() { return traffic }
 
   if @painted != visible {
     traffic.color.read = colors.bytes()
-    if @was_drawn_on { traffic.uncompressed_color.read = full_tile_bytes }
+    if was_drawn_on { traffic.uncompressed_color.read = full_tile_bytes }
     @lay_over(colors, background)
   }
 
@@ -108,7 +116,9 @@ pub inline fn OpenTile.close(
   colors = Tile.pack(@samples, background)
   traffic.color.written = colors.bytes()
   traffic.uncompressed_color.written = full_tile_bytes
-  traffic.depth.written = full_tile_bytes
+
+  depths = @depths.pack(visible)
+  traffic.depth.written = depths.bytes()
   traffic.uncompressed_depth.written = full_tile_bytes
   traffic
 }

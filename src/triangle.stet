@@ -1,6 +1,7 @@
 // Checks a caller's triangle, and turns it into fixed point.
 
 import ./depth { Depth, Plane, max_depth }
+import ./facet { Facet }
 import ./grid { Color, Sample }
 import ./outline { Outline, Point, claims_sample, max_coordinate, units_per_pixel }
 
@@ -52,7 +53,13 @@ pub fn check_vertices(triangles: [Triangle]) fails BadVertex {
 }
 
 // A triangle that's ready to be drawn.
-pub data Prepared { outline: Outline, plane: Plane, color: Color }
+pub type Prepared {
+  pub readonly outline: Outline,
+  pub readonly plane: Plane,
+  pub readonly facet: Facet,
+  pub readonly color: Color,
+}
+  claim @plane == @facet.plane()
 
 // The vertices must have passed `check_vertices`. Returns none if the triangle has no area.
 pub fn prepare(triangle: Triangle) -> Prepared? {
@@ -65,16 +72,16 @@ pub fn prepare(triangle: Triangle) -> Prepared? {
   }
 
   claim if result is some(prepared) {
-    prepared.color == triangle.color and prepared.plane == Plane(snapped, snapped_depths)
+    prepared.color == triangle.color
+      and prepared.plane == Plane(snapped, snapped_depths)
+      and prepared.facet == Facet(snapped, snapped_depths)
   }
 
   [a, b, c] = triangle.corners
   points = [a.point(), b.point(), c.point()]
-  Prepared {
-    outline: try Outline.new(points[0], points[1], points[2]),
-    plane: Plane(points, [a.depth(), b.depth(), c.depth()]),
-    color: triangle.color,
-  }
+  outline = try Outline.new(points[0], points[1], points[2])
+  facet = Facet(points, [a.depth(), b.depth(), c.depth()])
+  Prepared { outline, plane: facet.plane(), facet, color: triangle.color }
 }
 
 fn Vertex.point(self) -> Point {

@@ -7,10 +7,27 @@ import multisample { Fragment, TileInfo, Traffic, Triangle, Vertex }
 const pattern = [(1, -3), (-1, 3), (5, 1), (-3, -5), (-5, 5), (-7, -1), (3, 7), (7, -7)]
 
 // The two flags are about the latest draw.
-type Sample { color: u32, depth: Int? = none, is_covered: Bool = false, is_painted: Bool = false }
+type Sample {
+  color: u32,
+  depth: Int? = none,
+  plane: Equation? = none,
+  is_covered: Bool = false,
+  is_painted: Bool = false,
+}
+
 type Corner { x: Int, y: Int, z: Int = 0 }
 
-pub type PlainTarget { width: Int, height: Int, background: u32, samples: List<Sample> }
+// The plane a x + b y + c z = d, in its lowest terms and with a positive c.
+type Equation { a: Int, b: Int, c: Int, d: i128 }
+
+// `expanded` has the first pixel of each tile whose depths are expanded.
+pub type PlainTarget {
+  width: Int,
+  height: Int,
+  background: u32,
+  samples: List<Sample>,
+  expanded: Set<(Int, Int)> = Set(),
+}
 
 pub fn PlainTarget.new(width: Int, height: Int, background: u32) -> PlainTarget {
   samples = List.filled(width * height * 8, Sample { color: background })
@@ -23,6 +40,7 @@ pub fn PlainTarget.draw(edit self, triangles: [Triangle], shade: fn(Fragment) ->
 
   for number, triangle in triangles {
     corners = triangle.corners.map(snapped)
+    plane = equation_of(corners)
     columns = pixels_near(corners.map(corner => corner.x), @width)
     for y in pixels_near(corners.map(corner => corner.y), @height) {
       for x in columns {
@@ -33,10 +51,15 @@ pub fn PlainTarget.draw(edit self, triangles: [Triangle], shade: fn(Fragment) ->
           sample.is_covered = true
           if sample.depth is some(stored) and stored <= depth { continue }
           color = shade(Fragment { triangle: number, color: triangle.color, x, y })
-          sample = Sample { color, depth, is_covered: true, is_painted: true }
+          sample = Sample { color, depth, plane, is_covered: true, is_painted: true }
         }
       }
     }
+  }
+
+  for pixels in @tiles() {
+    if @samples_in(pixels).all(each => each.is_painted) { _ = @expanded.swap_remove(pixels[0]) }
+    if @planes_in(pixels) > 7 { @expanded.add(pixels[0]) }
   }
 
   @traffic_since(before)
@@ -49,13 +72,13 @@ fn PlainTarget.traffic_since(self, before: PlainTarget) -> Traffic {
     samples = @samples_in(pixels)
     old_size = if before.samples_in(pixels).any(each => each.depth is not none) { 512 } else { 0 }
     if samples.any(each => each.is_covered) {
-      traffic.depth.read += old_size
+      traffic.depth.read += before.depth_bytes(pixels)
       traffic.uncompressed_depth.read += old_size
     }
 
     if not samples.any(each => each.is_painted) { continue }
 
-    traffic.depth.written += 512
+    traffic.depth.written += @depth_bytes(pixels)
     traffic.uncompressed_depth.written += 512
     traffic.color.written += @smallest_form(pixels).bytes
     traffic.uncompressed_color.written += 512
@@ -93,6 +116,20 @@ fn pixels_near(positions: [Int], size: Int) -> List<Int> {
 
 fn cross(a: Corner, b: Corner, c: Corner) -> Int {
   (a.x - c.x) * (b.y - c.y) - (a.y - c.y) * (b.x - c.x)
+}
+
+// Returns none if the triangle has no area.
+fn equation_of(corners: [Corner]) -> Equation? {
+  c = cross(corners[0], corners[1], corners[2])
+  if c == 0 { return none }
+
+  from_side = corners.map(corner => Corner { x: corner.y, y: corner.z })
+  from_above = corners.map(corner => Corner { x: corner.z, y: corner.x })
+  a = cross(from_side[0], from_side[1], from_side[2])
+  b = cross(from_above[0], from_above[1], from_above[2])
+  d = i128(a) * corners[0].x + i128(b) * corners[0].y + i128(c) * corners[0].z
+  factor = a.gcd(b).gcd(c) * c.sign()
+  Equation { a: a / factor, b: b / factor, c: c / factor, d: d / factor }
 }
 
 // Returns none if the sample isn't covered.
@@ -147,4 +184,18 @@ fn PlainTarget.smallest_form(self, pixels: [(Int, Int)]) -> TileInfo {
 
   overhang = 16 - pixels.size
   TileInfo { form: :indexed, bytes: 32 + 4 * (lists.sum(list => list.size) + overhang) }
+}
+
+fn PlainTarget.planes_in(self, pixels: [(Int, Int)]) -> Int {
+  Set.of(@samples_in(pixels).filter_map(sample => sample.plane)).size
+}
+
+// This follows the table of depth forms in README.md.
+fn PlainTarget.depth_bytes(self, pixels: [(Int, Int)]) -> Int {
+  if @expanded.has(pixels[0]) { return 512 }
+
+  planes = @planes_in(pixels)
+  if planes == 0 { return 0 }
+  if planes == 1 and @samples_in(pixels).all(each => each.depth is not none) { return 36 }
+  48 + 36 * planes
 }

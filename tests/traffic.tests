@@ -14,7 +14,7 @@ test "a cleared tile costs nothing to read" {
   target.clear(black)
   expect target.draw(sliver(0)) == Traffic {
     color: moved(0, 100),
-    depth: moved(0, 512),
+    depth: moved(0, 84),
     uncompressed_color: moved(0, 512),
     uncompressed_depth: moved(0, 512),
   }
@@ -30,14 +30,14 @@ test "a draw that covers no sample moves nothing" {
 test "a hidden draw only reads depths" {
   var target = red_tile()
   expect target.draw(backdrop(0.75, blue))
-    == Traffic { depth: moved(512, 0), uncompressed_depth: moved(512, 0) }
+    == Traffic { depth: moved(36, 0), uncompressed_depth: moved(512, 0) }
 }
 
 test "a draw that paints a whole tile doesn't read its colors" {
   var target = red_tile()
   expect target.draw(backdrop(0.25, blue)) == Traffic {
     color: moved(0, 4),
-    depth: moved(512, 512),
+    depth: moved(36, 36),
     uncompressed_color: moved(0, 512),
     uncompressed_depth: moved(512, 512),
   }
@@ -51,7 +51,9 @@ test "each draw reads a tile in its old form and writes it in its new one" {
     frame.add(traffic)
   }
 
-  expect frame.total() == 316 + 824 + 4 * 1024
+  // The slivers all lie in one plane.
+  expect frame.depth == moved(36 + 3 * 120, 4 * 120)
+  expect frame.total() == 316 + 824 + 396 + 480
   expect frame.uncompressed_color.total() == 4 * 1024
   expect frame.uncompressed_depth == moved(4 * 512, 4 * 512)
 }

@@ -18,7 +18,8 @@ spec fn OpenTiles.belongs_to(self, bin: Bin) -> Bool {
       bin.has_tile(tile.left, tile.top)
         and @positions[number_of(tile)] is some(position)
         and position == i
-        and bin.slots[number_of(tile)].depths_at == some(tile.depths_at)
+        and tile.depths.left == tile.left
+        and tile.depths.top == tile.top
     }
 }
 
@@ -28,9 +29,11 @@ spec fn OpenTiles.color(self, at: Sample) -> Color? {
   if tile.painted.has(at.pixel(), at.k) { tile.samples[at.pixel()][at.k] } else { none }
 }
 
-spec fn Bin.has_colors_of(self, other: Bin) -> Bool {
-  @slots.size == other.slots.size
-    and every number, slot in @slots { identical(slot.colors, other.slots[number].colors) }
+// The depth that a sample has so far, whether or not the draw has opened its tile.
+spec fn OpenTiles.depth(self, bin: Bin, at: Sample) -> Int {
+  position = @positions[tile_number(at.x, at.y)] else return bin.depth(at)
+  tile = @list.get(position) else return bin.depth(at)
+  tile.depths.samples[at.pixel()][at.k]
 }
 
 proof fn samples_of_a_tile(bin: Bin, left: PixelCoordinate, top: PixelCoordinate) {
@@ -53,8 +56,8 @@ proof fn samples_of_a_tile(bin: Bin, left: PixelCoordinate, top: PixelCoordinate
 }
 
 // Whether the triangle passes the depth test at a sample.
-spec fn Bin.lets_in(self, triangle: Prepared, at: Sample) -> Bool {
-  triangle.outline.covers_sample(at) and depth_of(triangle, at) < @depth(at)
+spec fn OpenTiles.lets_in(self, bin: Bin, triangle: Prepared, at: Sample) -> Bool {
+  triangle.outline.covers_sample(at) and depth_of(triangle, at) < @depth(bin, at)
 }
 
 proof fn averages_of_a_tile(
