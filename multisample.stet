@@ -225,6 +225,23 @@ pub fn Target.samples_at(self, x: Int, y: Int) -> [Color; samples_per_pixel] {
   @bins[bin_number(@width, x, y)].samples_at(@background, x, y)
 }
 
+// Returns the depths of a pixel's samples in the same order, in steps of 2^-24. A sample that
+// hasn't been drawn has none.
+pub fn Target.depths_at(self, x: Int, y: Int) -> [Int?; samples_per_pixel] {
+  require 0 <= x < @width, 0 <= y < @height
+  claim every k in 0..samples_per_pixel {
+    depth = @stored(Sample { x, y, k }).depth
+    if depth > max_depth { result[k] is none } else { result[k] is some(found) and found == depth }
+  }
+
+  var depths: [Int?; samples_per_pixel] = [none; samples_per_pixel]
+  for k, depth in @bins[bin_number(@width, x, y)].depths_at(x, y) {
+    if depth <= max_depth { depths[k] = depth }
+  }
+
+  depths
+}
+
 fn Target.area(self) -> Rect {
   // The other claims are about the samples in this area, so it mustn't leave any out.
   claim every at: Sample { result.has(at.x, at.y) == (at.x < @width and at.y < @height) }

@@ -49,6 +49,7 @@ fn is_bin_area(area: Rect) -> Bool {
 type Slot { colors: Tile = :cleared, depths: DepthTile = :cleared }
 
 const cleared_tile: Tile = :cleared
+const cleared_depth_tile: DepthTile = :cleared
 
 // `positions` says where each of the bin's tiles is in `list`.
 type OpenTiles {
@@ -100,6 +101,10 @@ pub fn Bin.clear(edit self) {
 // Returns the tile that has this pixel of the target.
 pub fn Bin.tile_at(self, x: Size, y: Size) -> read Tile {
   if @slots.is_empty() { cleared_tile } else { @slots[tile_number(x, y)].colors }
+}
+
+pub fn Bin.depth_tile_at(self, x: Size, y: Size) -> read DepthTile {
+  if @slots.is_empty() { cleared_depth_tile } else { @slots[tile_number(x, y)].depths }
 }
 
 inline fn tile_number(x: Size, y: Size) -> Int {
@@ -353,6 +358,13 @@ pub fn Bin.samples_at(self, background: Color, x: Size, y: Size) -> PixelSamples
   claim every k in 0..samples_per_pixel { result[k] == @color(background, Sample { x, y, k }) }
 
   @tile_at(x, y).unpack(background)[y % tile_side * tile_side + x % tile_side]
+}
+
+pub fn Bin.depths_at(self, x: PixelCoordinate, y: PixelCoordinate) -> PixelSamples {
+  claim every k in 0..samples_per_pixel { result[k] == @depth(Sample { x, y, k }) }
+
+  (column, row) = (x % tile_side, y % tile_side)
+  @depth_tile_at(x, y).unpack(x - column, y - row)[row * tile_side + column]
 }
 
 pub spec fn Bin.average_at(self, background: Color, x: Size, y: Size) -> Color {

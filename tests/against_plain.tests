@@ -49,6 +49,7 @@ fn Pair.expect_same(self) {
   for y in 0..@target.height {
     for x in 0..@target.width {
       expect (x, y, @target.samples_at(x, y).list()) == (x, y, @plain.samples_at(x, y))
+      expect (x, y, @target.depths_at(x, y).list()) == (x, y, @plain.depths_at(x, y))
       expect picture.at(x, y) == @plain.average_at(x, y)
     }
   }

@@ -157,6 +157,10 @@ pub fn PlainTarget.samples_at(self, x: Int, y: Int) -> List<u32> {
   @samples_in([(x, y)]).map(sample => sample.color)
 }
 
+pub fn PlainTarget.depths_at(self, x: Int, y: Int) -> List<Int?> {
+  @samples_in([(x, y)]).map(sample => sample.depth)
+}
+
 pub fn PlainTarget.average_at(self, x: Int, y: Int) -> u32 {
   colors = @samples_at(x, y)
   u32([1, 0x100, 0x1_0000, 0x100_0000].sum(place => {
