@@ -8,6 +8,7 @@ part src/drawing, src/proofs/target
 import parallel
 import ./src/bin { Bin, bin_side }
 import ./src/depth { max_depth }
+import ./src/depth_tile { DepthTile }
 import ./src/grid { Rect, Sample, samples_per_pixel }
 import ./src/nearest { Stored, nearest_of }
 import ./src/outline { Outline, max_coordinate }
@@ -26,8 +27,11 @@ pub type Traffic = traffic.Traffic
 pub type Transfer = traffic.Transfer
 pub type Picture = picture.Picture
 pub type Form = tile.Form
-pub type TileInfo = tile_map.TileInfo
-pub type TileMap = tile_map.TileMap
+pub type TileInfo = tile_map.TileInfo<Form>
+pub type TileMap = tile_map.TileMap<Form>
+pub type DepthForm = depth_tile.DepthForm
+pub type DepthInfo = tile_map.TileInfo<DepthForm>
+pub type DepthMap = tile_map.TileMap<DepthForm>
 
 // A tile is a square of this many pixels each way.
 pub const tile_side = grid.tile_side
@@ -169,7 +173,7 @@ inline fn Target.resolve_band(self, top: Size, edit band: [Color]) {
   }
 }
 
-// Returns each tile's form and size.
+// Returns the form and the size of each tile's colors.
 pub fn Target.tile_map(self) -> TileMap {
   claim never panics
   claim result.columns == (@width + 3) / 4, result.rows == (@height + 3) / 4
@@ -216,6 +220,24 @@ spec fn Target.is_described_by(self, info: TileInfo, left: Int, top: Int) -> Boo
   }
 }
 
+// Returns the form and the size of each tile's depths.
+pub fn Target.depth_map(self) -> DepthMap {
+  claim never panics
+  claim result.columns == (@width + 3) / 4, result.rows == (@height + 3) / 4
+  claim every i, info in result.tiles {
+    stored = @depth_tile_at(i % result.columns * 4, i / result.columns * 4)
+    info.form == stored.form() and info.bytes == stored.bytes()
+  }
+
+  (columns, rows) = (@width.ceil_div(tile_side), @height.ceil_div(tile_side))
+  tiles = List.filled_by(columns * rows, i => {
+    stored = @depth_tile_at(i % columns * tile_side, i / columns * tile_side)
+    DepthInfo { form: stored.form(), bytes: stored.bytes() }
+  })
+
+  DepthMap { columns, rows, tiles }
+}
+
 // Returns the colors of a pixel's samples, in the order of the standard 8x pattern.
 pub fn Target.samples_at(self, x: Int, y: Int) -> [Color; samples_per_pixel] {
   require 0 <= x < @width, 0 <= y < @height
@@ -251,6 +273,10 @@ fn Target.area(self) -> Rect {
 
 fn Target.tile_at(self, x: Size, y: Size) -> read Tile {
   @bins[bin_number(@width, x, y)].tile_at(x, y)
+}
+
+fn Target.depth_tile_at(self, x: Size, y: Size) -> read DepthTile {
+  @bins[bin_number(@width, x, y)].depth_tile_at(x, y)
 }
 
 fn bin_number(width: Side, x: Size, y: Size) -> Int {

@@ -44,6 +44,7 @@ fn Pair.draw_shaded(edit self, triangles: [Triangle], shader: Shader) {
 
 fn Pair.expect_same(self) {
   expect @target.tile_map().tiles == @plain.smallest_forms()
+  expect @target.depth_map().tiles == @plain.depth_forms()
 
   picture = @target.resolve()
   for y in 0..@target.height {

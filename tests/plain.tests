@@ -1,7 +1,7 @@
 // A slow target that stores every sample separately. It shares no code or constant with the
 // package, and works out each depth exactly, as a weighted mean of the corners'.
 
-import multisample { Fragment, TileInfo, Traffic, Triangle, Vertex }
+import multisample { DepthInfo, Fragment, TileInfo, Traffic, Triangle, Vertex }
 
 // Direct3D's standard 8x pattern, in 16ths of a pixel from the pixel's center.
 const pattern = [(1, -3), (-1, 3), (5, 1), (-3, -5), (-5, 5), (-7, -1), (3, 7), (7, -7)]
@@ -72,13 +72,13 @@ fn PlainTarget.traffic_since(self, before: PlainTarget) -> Traffic {
     samples = @samples_in(pixels)
     old_size = if before.samples_in(pixels).any(each => each.depth is not none) { 512 } else { 0 }
     if samples.any(each => each.is_covered) {
-      traffic.depth.read += before.depth_bytes(pixels)
+      traffic.depth.read += before.depth_form(pixels).bytes
       traffic.uncompressed_depth.read += old_size
     }
 
     if not samples.any(each => each.is_painted) { continue }
 
-    traffic.depth.written += @depth_bytes(pixels)
+    traffic.depth.written += @depth_form(pixels).bytes
     traffic.uncompressed_depth.written += 512
     traffic.color.written += @smallest_form(pixels).bytes
     traffic.uncompressed_color.written += 512
@@ -194,12 +194,17 @@ fn PlainTarget.planes_in(self, pixels: [(Int, Int)]) -> Int {
   Set.of(@samples_in(pixels).filter_map(sample => sample.plane)).size
 }
 
+pub fn PlainTarget.depth_forms(self) -> List<DepthInfo> {
+  @tiles().map(pixels => @depth_form(pixels))
+}
+
 // This follows the table of depth forms in README.md.
-fn PlainTarget.depth_bytes(self, pixels: [(Int, Int)]) -> Int {
-  if @expanded.has(pixels[0]) { return 512 }
+fn PlainTarget.depth_form(self, pixels: [(Int, Int)]) -> DepthInfo {
+  if @expanded.has(pixels[0]) { return DepthInfo { form: :expanded, bytes: 512 } }
 
   planes = @planes_in(pixels)
-  if planes == 0 { return 0 }
-  if planes == 1 and @samples_in(pixels).all(each => each.depth is not none) { return 36 }
-  48 + 36 * planes
+  is_full = @samples_in(pixels).all(each => each.depth is not none)
+  if planes == 0 { return DepthInfo { form: :cleared, bytes: 0 } }
+  if planes == 1 and is_full { return DepthInfo { form: :single_plane, bytes: 36 } }
+  DepthInfo { form: :indexed, bytes: 48 + 36 * planes }
 }

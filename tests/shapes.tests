@@ -25,6 +25,12 @@ pub fn sliver(number: Int) -> List<Triangle> {
   rectangle((F64(number) / 8.0, 0.0), (F64(number + 1) / 8.0, 1.0), 0.25, u32(number))
 }
 
+// Covers one pixel of the first tile. Each number from 0 to 15 has its own pixel and plane.
+pub fn square(number: Int) -> List<Triangle> {
+  (x, y) = (F64(number % 4), F64(number / 4))
+  rectangle((x, y), (x + 1.0, y + 1.0), F64(number + 1) / 16.0, white)
+}
+
 // A vertex that snapping leaves alone. x and y are in 256ths of a pixel, and z is in 2^-24ths.
 pub fn exactly(x: Int, y: Int, z: Int) -> Vertex {
   Vertex(F64(x) / 256.0, F64(y) / 256.0, F64(z) / 16_777_216.0)
