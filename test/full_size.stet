@@ -2,6 +2,7 @@
 
 import multisample { Form, Target, Triangle, Vertex }
 import random
+import tasks
 
 const width = 1920
 const height = 1080
@@ -50,6 +51,7 @@ fn check_mesh() {
       samples = together.samples_at(x, y)
       check(not samples.has(0), "a mesh has no cracks")
       check(samples == backward.samples_at(x, y), "no sample is claimed twice")
+      check(together.depths_at(x, y) == backward.depths_at(x, y), "packing keeps every depth")
     }
   }
 
@@ -60,6 +62,9 @@ fn check_mesh() {
     traffic.uncompressed_depth.written == width * height * 8 * 4,
     "each sample's depth is counted",
   )
+
+  check(together.depth_map() == backward.depth_map(), "a plane is one however it's drawn")
+  check(traffic.depth.written == width * height / 16 * 36, "each tile stores the mesh's one plane")
 
   var shaded = Target(width, height, 0)
   blank = triangles.map(triangle => Triangle { ..triangle, color: 0 })
@@ -78,10 +83,24 @@ fn check_largest_target() {
   ]
   _ = target.draw([Triangle { corners, color: 1 }])
   check(target.samples_at(32_764, 32_764) == [1; 8], "a triangle reaches the far corner")
+  check(target.depths_at(32_764, 32_764).all(depth => depth is not none), "and has depths there")
+  check(target.depth_map().at(8191, 8191).form == :indexed, "the depth map reaches that corner")
   check(target.samples_at(32_767, 32_767) == [0; 8], "a triangle ends at its far edge")
+}
+
+// A depth for each sample would take over 2 GB.
+fn check_filled_target() {
+  corners = [Vertex(0.0, 0.0, 0.0), Vertex(16_384.0, 0.0, 0.5), Vertex(0.0, 16_384.0, 1.0)]
+  written = tasks.isolated(limits: tasks.Limits { memory: 600_000_000 }, () => {
+    var target = Target(8192, 8192, 0)
+    target.draw([Triangle { corners, color: 1 }]).depth.written
+  })
+
+  check(written == 2048 * 2048 * 36, "one triangle leaves one plane in each tile")
 }
 
 fn main() {
   check_mesh()
   check_largest_target()
+  check_filled_target()
 }

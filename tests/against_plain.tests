@@ -118,6 +118,32 @@ test "a target of several bins" (seed: u64) {
   compare_scene(edit rng, width, height, 4, [3.0, 30.0, 90.0])
 }
 
+// The corners are on a grid of half pixels, and on the plane that has this number.
+fn triangle_on_plane(edit rng: Rng, target: Target, plane: Int) -> Triangle {
+  (x, y) = (rng.between(0, 2 * target.width), rng.between(0, 2 * target.height))
+  reach = [2, 2, 5, 40][rng.below(4)]
+  var corners = [Vertex(0.0, 0.0, 0.0); 3]
+  for edit corner in corners {
+    (i, j) = (x + rng.between(-reach, reach), y + rng.between(-reach, reach))
+    z = (1 << 23) - 3000 * plane + (plane % 3 - 1) * 1001 * i + plane % 2 * 703 * j
+    corner = exactly(128 * i, 128 * j, z)
+  }
+
+  Triangle { corners, color: any_color(edit rng) }
+}
+
+// Each draw may use more planes than the last, and nearer ones.
+test "triangles that share a few planes" (seed: u64) {
+  var rng = random.new(seed)
+  var pair = Pair(rng.between(1, 9), rng.between(1, 6), any_color(edit rng))
+  for round in 0..10 {
+    if rng.chance(0.05) { pair.clear(any_color(edit rng)) }
+    pair.draw(List.filled_by(rng.between(1, 16), _ => {
+      triangle_on_plane(edit rng, pair.target, rng.between(0, 3 * round))
+    }))
+  }
+}
+
 test "corners at the ends of every range" (seed: u64) {
   var rng = random.new(seed), pair = Pair(5, 3, 0)
   (unit, step) = (1.0 / 256.0, 1.0 / 16_777_216.0)

@@ -1,6 +1,7 @@
 import multisample { Target, Triangle, Vertex }
 import random
 import tasks
+import ./shapes { rectangle }
 
 // Returns how many tiles were drawn on. The test fails if the target and the draw ever hold more
 // than `bytes`.
@@ -14,6 +15,20 @@ fn draw_within(bytes: Int, width: Int, height: Int, triangles: [Triangle]) -> In
 test "a thin diagonal takes no memory for the rest of the target" {
   corners = [Vertex(0.0, 0.0, 0.5), Vertex(4096.0, 4095.0, 0.5), Vertex(4095.0, 4096.0, 0.5)]
   expect draw_within(8 << 20, 4096, 4096, [Triangle { corners, color: 1 }]) >= 1024
+}
+
+test "tiles that aren't expanded don't keep a depth for each sample" {
+  // One plane fills every tile, or else each has a stripe of a second one.
+  fill = Triangle {
+    corners: [Vertex(0.0, 0.0, 0.25), Vertex(2048.0, 0.0, 0.5), Vertex(0.0, 2048.0, 0.75)],
+    color: 1,
+  }
+
+  stripes = List
+    .filled_by(256, i => rectangle((F64(4 * i), 0.0), (F64(4 * i + 1), 1024.0), 0.0, 1))
+    .flatten()
+  (triangles, bytes_per_tile) = each(([fill].list(), 128), ([fill].list() + stripes, 400))
+  expect draw_within(256 * 256 * bytes_per_tile, 1024, 1024, triangles) == 256 * 256
 }
 
 data Line { from: (Int, Int), to: (Int, Int) }
