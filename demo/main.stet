@@ -1,37 +1,49 @@
-// Draws a scene, prints what each draw cost, and saves picture.bmp and tiles.bmp.
+// Draws a scene, prints what each draw cost, and saves picture.bmp, tiles.bmp and depths.bmp.
 
 import io
-import multisample { Color, Form, Picture, Target, TileInfo, TileMap, Traffic, tile_side }
-import ./scene { Ring, dimmed }
+import multisample {
+  Color, DepthForm, DepthInfo, Form, Picture, Target, TileInfo, Traffic, Transfer, tile_side,
+}
+import ./scene { dimmed }
 
 fn main() {
-  var target = Target(scene.width, scene.height, background: 0x14182bff), frame = Traffic {}
-  draws = [
-    ("sun", scene.sun()),
-    ("rays", scene.rays()),
-    ("teal ring", Ring { x: 590.0, tilt: 0.75, color: 0x4fe3d0ff }.triangles()),
-    ("pale ring", Ring { x: 740.0, tilt: -0.75, color: 0xf4ecffff }.triangles()),
-    ("sun again", scene.sun()),
-  ]
-
+  var target = Target(scene.width, scene.height, scene.background), frame = Traffic {}
   print_row("", ["color read", "written", "depth read", "written"])
-  for (name, triangles) in draws {
+  for (name, triangles) in scene.draws() {
     traffic = target.draw(triangles)
     print_traffic(name, traffic)
     frame.add(traffic)
   }
 
   print_traffic("frame", frame)
-  (moved, uncompressed) = (frame.color.total(), frame.uncompressed_color.total())
+  print_traffic("uncompressed", Traffic {
+    color: frame.uncompressed_color,
+    depth: frame.uncompressed_depth,
+  })
+
+  Console.print("")
+  print_saving("Colors", frame.color, frame.uncompressed_color)
+  print_saving("Depths", frame.depth, frame.uncompressed_depth)
+
+  (map, depth_map) = (target.tile_map(), target.depth_map())
+  Console.print("Tiles: " + Form.all.map(form => "{map.count(form)} {form.name}").join(", "))
   Console.print(
-    "\nColors moved {moved.with_commas()} bytes, in place of {uncompressed.with_commas()}."
+    "Depth tiles: " + DepthForm.all.map(form => "{depth_map.count(form)} {form.name}").join(", ")
   )
 
-  map = target.tile_map()
-  Console.print("Tiles: " + Form.all.map(form => "{map.count(form)} {form.name}").join(", "))
   io.save("picture.bmp", bitmap(target.resolve()))
-  io.save("tiles.bmp", bitmap(picture_of(map)))
-  Console.print("Saved picture.bmp and tiles.bmp.")
+  io.save("tiles.bmp", bitmap(picture_of(map.columns, map.rows, map.tiles.map(color_of))))
+  io.save(
+    "depths.bmp",
+    bitmap(picture_of(map.columns, map.rows, depth_map.tiles.map(color_of_depths))),
+  )
+  Console.print("Saved picture.bmp, tiles.bmp and depths.bmp.")
+}
+
+fn print_saving(name: Str, moved: Transfer, uncompressed: Transfer) {
+  Console.print(
+    "{name} moved {moved.total().with_commas()} bytes, in place of {uncompressed.total().with_commas()}."
+  )
 }
 
 fn print_traffic(name: Str, traffic: Traffic) {
@@ -40,14 +52,16 @@ fn print_traffic(name: Str, traffic: Traffic) {
 }
 
 fn print_row(name: Str, cells: [Text]) {
-  Console.print(name.pad_end(10) + cells.map(cell => cell.pad_start(13)).join(""))
+  Console.print(name.pad_end(12) + cells.map(cell => cell.pad_start(13)).join(""))
 }
 
-fn picture_of(map: TileMap) -> Picture {
-  (width, height) = (map.columns * tile_side, map.rows * tile_side)
-  pixels = List.filled_by(width * height, i => {
-    color_of(map.at(i % width / tile_side, i / width / tile_side))
-  })
+// Paints each tile in one color.
+fn picture_of(columns: Size, rows: Size, tiles: [Color]) -> Picture {
+  (width, height) = (columns * tile_side, rows * tile_side)
+  pixels = List.filled_by(
+    width * height,
+    i => tiles[i / width / tile_side * columns + i % width / tile_side],
+  )
 
   Picture { width, height, pixels }
 }
@@ -58,6 +72,15 @@ fn color_of(tile: TileInfo) -> Color {
     :cleared => 0x000000ff
     :single_color => 0x1d3a6eff
     :indexed => dimmed(0x7dff9aff, min(F64(tile.bytes - 60) / 110.0, 1.0))
+    :expanded => 0xff3b30ff
+  }
+}
+
+fn color_of_depths(tile: DepthInfo) -> Color {
+  match tile.form {
+    :cleared => 0x000000ff
+    :single_plane => 0x1d3a6eff
+    :indexed => dimmed(0x7dff9aff, F64(tile.bytes) / 300.0)
     :expanded => 0xff3b30ff
   }
 }

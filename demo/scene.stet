@@ -5,11 +5,23 @@ import multisample { Color, Triangle, Vertex }
 
 pub const width = 960
 pub const height = 540
+pub const background: Color = 0x14182bff
 
-pub fn sun() -> List<Triangle> { fan(96, 1.0, 255.0, 0.9, 0xf2a541ff) }
+// The frame's draws in order, each with its name.
+pub fn draws() -> List<(Text, List<Triangle>)> {
+  [
+    ("sun", sun()),
+    ("rays", rays()),
+    ("teal ring", Ring { x: 590.0, tilt: 0.75, color: 0x4fe3d0ff }.triangles()),
+    ("pale ring", Ring { x: 740.0, tilt: -0.75, color: 0xf4ecffff }.triangles()),
+    ("sun again", sun()),
+  ]
+}
+
+fn sun() -> List<Triangle> { fan(96, 1.0, 255.0, 0.9, 0xf2a541ff) }
 
 // The rays crowd together near the center, which is where tiles have to expand.
-pub fn rays() -> List<Triangle> {
+fn rays() -> List<Triangle> {
   var triangles = fan(180, 0.4, 150.0, 0.8, 0xc8402fff)
   for i, edit ray in triangles { ray.color = dimmed(ray.color, 1.0 - F64(i % 6) / 10.0) }
   triangles
@@ -30,12 +42,12 @@ fn on_circle(center: Vertex, radius: F64, turns: F64) -> Vertex {
 }
 
 // `tilt` is the ring's angle about the horizontal axis, in radians.
-pub data Ring { x: F64, tilt: F64, color: Color }
+data Ring { x: F64, tilt: F64, color: Color }
 
 const ring_steps = 72
 const tube_steps = 24
 
-pub fn Ring.triangles(self) -> List<Triangle> {
+fn Ring.triangles(self) -> List<Triangle> {
   var triangles = List<Triangle>()
   for i in 0..ring_steps {
     for j in 0..tube_steps {
