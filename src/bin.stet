@@ -262,12 +262,14 @@ inline fn Bin.open(self, edit open: OpenTiles, left: PixelCoordinate, top: Pixel
   claim open.positions[tile_number(left, top)] == some(result)
   claim open.list[result].left == left, open.list[result].top == top
   claim every at: Sample {
-    open.depth(self, at) == (old open).depth(self, at) and open.color(at) == (old open).color(at)
+    open.color(at) == (old open).color(at)
+      and if @area.has(at.x, at.y) { open.depth(self, at) == (old open).depth(self, at) }
   }
 
   number = tile_number(left, top)
   if open.positions[number] is some(position) { return position }
 
+  proof samples_of_a_tile(self, left, top)
   position = u8(open.list.size)
   open.positions[number] = position
   open.list.push(OpenTile { left, top, depths: OpenDepths(@slots[number].depths, left, top) })

@@ -160,7 +160,22 @@ pub simd fn Plane.store(
 
   (first_high, first_low) = (@high.at_samples(left, top), @low.at_samples(left, top))
   covered.each_pixel((pixel, samples) => {
+    invariant every each in 0..tile_pixels {
+      every k in 0..samples_per_pixel {
+        depths[each][k]
+          == if each < pixel and covered.has(each, k) {
+            @depth_in_tile(left, top, each, k)
+          } else {
+            (old depths)[each][k]
+          }
+      }
+    }
+
     on_plane = @depths_in_pixel(first_high, first_low, pixel)
+    proof moving_to_a_pixel(@high, left, top, pixel)
+    proof moving_to_a_pixel(@low, left, top, pixel)
+    prove every k in 0..samples_per_pixel { on_plane[k] == @depth_in_tile(left, top, pixel, k) }
+    prove samples == covered.of_pixel(pixel)
     depths[pixel] = select(samples, on_plane, depths[pixel])
   })
 }

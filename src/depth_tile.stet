@@ -1,7 +1,9 @@
 // The four forms in which a tile's depths are stored.
 
+part proofs/depth_tile
+
 import ./depth { cleared_depth, cleared_depths }
-import ./facet { Facet, facet_bytes }
+import ./facet { Facet, a_facet_is_in_its_own_plane, coplanar_facets_have_one_plane, facet_bytes }
 import ./grid {
   Mask, TileSamples, all_samples, full_tile_bytes, no_samples, samples_per_pixel, tile_pixels,
 }
@@ -40,6 +42,13 @@ inline fn Indices.samples_with(self, index: Int) -> Mask {
 
   var samples = all_samples
   for bit in 0..index_bits {
+    invariant every pixel in 0..tile_pixels {
+      every k in 0..samples_per_pixel {
+        samples.has(pixel, k)
+          == every done in 0..bit { @bits[done].has(pixel, k) == (((index >> done) & 1) != 0) }
+      }
+    }
+
     samples = if ((index >> bit) & 1) != 0 {
       samples.intersection(@bits[bit])
     } else {
@@ -71,6 +80,47 @@ inline fn Indices.set(edit self, samples: Mask, index: Int) {
 // Some of a tile's samples, and the plane that they lie on.
 pub data Layer { facet: Facet, samples: Mask }
 
+pub spec fn are_apart(layers: [Layer]) -> Bool {
+  every j, later in layers {
+    every i in 0..j { layers[i].is_apart_from(later) }
+  }
+}
+
+pub spec fn Layer.is_apart_from(self, other: Layer) -> Bool {
+  every pixel in 0..tile_pixels {
+    every k in 0..samples_per_pixel { not (@samples.has(pixel, k) and other.samples.has(pixel, k)) }
+  }
+}
+
+// The facet of the layer that has sample k of a pixel.
+pub spec fn facet_in(layers: [Layer], pixel: Int, k: Int) -> Facet? {
+  claim if result is some(facet) {
+    any layer in layers { layer.samples.has(pixel, k) and layer.facet == facet }
+  } else {
+    every layer in layers { not layer.samples.has(pixel, k) }
+  }
+
+  last = try layers.last()
+  if last.samples.has(pixel, k) {
+    last.facet
+  } else {
+    facet_in(layers[..layers.size - 1], pixel, k)
+  }
+}
+
+// The depth of a sample that lies on this facet, or that isn't drawn if there's none.
+pub spec fn depth_on(facet: Facet?, left: Int, top: Int, pixel: Int, k: Int) -> Int {
+  opaque
+
+  require 0 <= pixel < tile_pixels, 0 <= k < samples_per_pixel
+
+  if facet is some(drawn) {
+    drawn.plane().depth_in_tile(left, top, pixel, k)
+  } else {
+    cleared_depth
+  }
+}
+
 // The plane that a tile stores for sample k of a pixel.
 pub spec fn DepthTile.facet(self, pixel: Int, k: Int) -> Facet? {
   match self {
@@ -85,15 +135,47 @@ pub spec fn DepthTile.depth(self, left: Int, top: Int, pixel: Int, k: Int) -> In
   require 0 <= pixel < tile_pixels, 0 <= k < samples_per_pixel
 
   if self is :expanded(depths) { return depths.value[pixel][k] }
-  facet = @facet(pixel, k) else return cleared_depth
-  facet.plane().depth_in_tile(left, top, pixel, k)
+  depth_on(@facet(pixel, k), left, top, pixel, k)
+}
+
+// Whether the tile has each visible sample on its layer's plane, and the others as not drawn.
+pub spec fn DepthTile.holds(self, layers: [Layer], visible: Mask) -> Bool {
+  self is not :expanded(_) and every pixel in 0..tile_pixels {
+    every k in 0..samples_per_pixel {
+      if visible.has(pixel, k) { stands_for(@facet(pixel, k), facet_in(layers, pixel, k)) }
+    }
+  }
+}
+
+pub spec fn stands_for(stored: Facet?, drawn: Facet?) -> Bool {
+  if drawn is some(facet) {
+    stored is some(plane) and plane.is_coplanar_with(facet)
+  } else {
+    stored is none
+  }
 }
 
 // Stores the visible samples in the first form that holds them, or returns none if they lie on too
 // many planes. A sample that's in no layer isn't drawn.
 pub fn DepthTile.pack(layers: [Layer], visible: Mask) -> DepthTile? {
+  claim if result is some(tile) { tile.holds(layers, visible) }
+
   var indices = Indices {}, planes = List<Facet>()
-  for layer in layers {
+  for done, layer in layers {
+    invariant planes.size <= max_planes
+    invariant every pixel in 0..tile_pixels {
+      every k in 0..samples_per_pixel {
+        indices.of_sample(pixel, k) <= planes.size
+          and if visible.has(pixel, k) {
+            stands_for(
+              planes.get(indices.of_sample(pixel, k) - 1),
+              facet_in(layers[..done], pixel, k),
+            )
+          }
+      }
+    }
+
+    proof a_facet_is_in_its_own_plane(layer.facet)
     samples = layer.samples.intersection(visible)
     if samples.is_empty() { continue }
 
@@ -110,6 +192,11 @@ pub fn DepthTile.pack(layers: [Layer], visible: Mask) -> DepthTile? {
 
 // Returns a layer for each plane. An expanded tile has forgotten its planes, so it has none.
 pub fn DepthTile.layers(self) -> List<Layer> {
+  claim are_apart(result)
+  claim every pixel in 0..tile_pixels {
+    every k in 0..samples_per_pixel { facet_in(result, pixel, k) == @facet(pixel, k) }
+  }
+
   match self {
     :cleared | :expanded(_) => []
     :single_plane(facet) => [Layer { facet, samples: all_samples }]
@@ -130,6 +217,17 @@ pub fn DepthTile.unpack(self, left: PixelCoordinate, top: PixelCoordinate) -> Ti
     :cleared => {}
     :single_plane(facet) => facet.plane().store(left, top, all_samples, edit depths)
     :indexed(indexed) => for i, facet in indexed.planes {
+      invariant every pixel in 0..tile_pixels {
+        every k in 0..samples_per_pixel {
+          depths[pixel][k]
+            == if indexed.indices.of_sample(pixel, k) <= i {
+              @depth(left, top, pixel, k)
+            } else {
+              cleared_depth
+            }
+        }
+      }
+
       facet.plane().store(left, top, indexed.indices.samples_with(i + 1), edit depths)
     }
     :expanded(stored) => depths = stored.value

@@ -3,7 +3,7 @@
 // A `Plane`'s terms wrap and are rounded, so two different planes can have the same ones. Corners
 // take no more room than those terms need, and tell every plane from every other.
 
-import ./depth { Depth, Plane, is_on_plane, max_depth }
+import ./depth { Depth, Plane, coplanar_triangles_tie, is_on_plane, max_depth }
 import ./outline { Point, double_area, max_units }
 
 // Three corners of three 32-bit numbers.
@@ -35,13 +35,33 @@ pub inline fn Facet.new(points: [Point; 3], depths: [Depth; 3]) -> Facet {
 pub inline fn Facet.points(self) -> [Point; 3] { [@a.point(), @b.point(), @c.point()] }
 pub inline fn Facet.depths(self) -> [Depth; 3] { [@a.z, @b.z, @c.z] }
 
-pub fn Facet.plane(self) -> Plane { Plane(@points(), @depths()) }
+pub fn Facet.plane(self) -> Plane {
+  claim never panics
+
+  Plane(@points(), @depths())
+}
 
 // Whether the other's three corners all lie exactly in this plane.
-pub fn Facet.shares_plane_with(self, other: Facet) -> Bool {
-  claim result == every i in 0..3 {
+pub spec fn Facet.is_coplanar_with(self, other: Facet) -> Bool {
+  opaque
+
+  every i in 0..3 {
     is_on_plane(@points(), @depths(), other.points()[i], other.depths()[i])
   }
+}
+
+pub proof fn a_facet_is_in_its_own_plane(facet: Facet) { claim facet.is_coplanar_with(facet) }
+
+pub proof fn coplanar_facets_have_one_plane(first: Facet, second: Facet) {
+  require first.is_coplanar_with(second)
+
+  claim first.plane() == second.plane()
+
+  coplanar_triangles_tie(first.points(), first.depths(), second.points(), second.depths())
+}
+
+pub fn Facet.shares_plane_with(self, other: Facet) -> Bool {
+  claim result == @is_coplanar_with(other)
 
   @passes_through(other.a) and @passes_through(other.b) and @passes_through(other.c)
 }

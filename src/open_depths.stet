@@ -1,7 +1,11 @@
 // A tile's depths while it's on chip. Each sample has its depth, for the depth test, and is in the
 // layer of the triangle that won it, so that the tile can be packed again.
 
-import ./depth_tile { DepthTile, Layer }
+part proofs/open_depths
+
+import ./depth_tile {
+  DepthTile, Layer, a_stand_in_has_the_same_depth, are_apart, depth_on, depths_on_a_facet, facet_in,
+}
 import ./grid { Mask, TileSamples, all_samples, no_samples, samples_per_pixel, tile_pixels }
 import ./outline { PixelCoordinate }
 import ./triangle { Prepared }
@@ -18,6 +22,13 @@ pub type OpenDepths {
   // The samples that still have a depth from an expanded tile, and so no known plane.
   forgotten: Mask,
 }
+  claim are_apart(@layers)
+  claim every pixel in 0..tile_pixels {
+    every k in 0..samples_per_pixel {
+      @forgotten.has(pixel, k)
+        or @samples[pixel][k] == depth_on(facet_in(@layers, pixel, k), @left, @top, pixel, k)
+    }
+  }
 
 pub inline fn OpenDepths.new(
   tile: DepthTile,
@@ -52,11 +63,42 @@ pub inline fn OpenDepths.test_and_store(edit self, triangle: Prepared, covered: 
   won = triangle.plane.test_and_store(@left, @top, covered, edit @samples)
   if won.is_empty() { return won }
 
-  for edit layer in @layers { layer.samples = layer.samples.without(won) }
-  @layers.retain(layer => not layer.samples.is_empty())
-  @layers.push(Layer { facet: triangle.facet, samples: won })
+  proof depths_on_a_facet(triangle.facet, @left, @top)
+  add_layer(edit @layers, Layer { facet: triangle.facet, samples: won })
   @forgotten = @forgotten.without(won)
   won
+}
+
+// Takes the new layer's samples from the others, and drops any that have none left.
+inline fn add_layer(edit layers: List<Layer>, newest: Layer) {
+  proved require are_apart(layers)
+  claim are_apart(layers)
+  claim every pixel in 0..tile_pixels {
+    every k in 0..samples_per_pixel {
+      facet_in(layers, pixel, k)
+        == if newest.samples.has(pixel, k) {
+          some(newest.facet)
+        } else {
+          facet_in(old layers, pixel, k)
+        }
+    }
+  }
+
+  for edit layer in layers { layer.samples = layer.samples.without(newest.samples) }
+  spec trimmed = layers
+  prove trimmed.size == (old layers).size
+  prove every i, layer in trimmed {
+    layer.facet == (old layers)[i].facet
+      and layer.samples == (old layers)[i].samples.without(newest.samples)
+  }
+
+  proof trimming_layers(old layers, trimmed, newest)
+  layers.retain(layer => not layer.samples.is_empty())
+  proof dropping_empty_layers(trimmed)
+  prove layers == not_empty(trimmed)
+  spec kept = layers
+  layers.push(newest)
+  prove layers[..layers.size - 1] == kept
 }
 
 // Stores the visible samples in the first form that holds them.
@@ -69,6 +111,21 @@ pub inline fn OpenDepths.pack(self, visible: Mask) -> DepthTile {
 
   if @forgotten.intersection(visible).is_empty()
       and DepthTile.pack(@layers, visible) is some(tile) {
+    prove every pixel in 0..tile_pixels {
+      every k in 0..samples_per_pixel {
+        if visible.has(pixel, k) { tile.depth(@left, @top, pixel, k) == @samples[pixel][k] }
+      }
+    } by {
+      a_stand_in_has_the_same_depth(
+        tile.facet(pixel, k),
+        facet_in(@layers, pixel, k),
+        @left,
+        @top,
+        pixel,
+        k,
+      )
+    }
+
     return tile
   }
 

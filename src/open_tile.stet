@@ -74,7 +74,15 @@ pub inline fn OpenTile.close(
     }
   }
 
-  claim if not @painted.is_empty() { identical(depths, @depths.pack(visible)) }
+  claim if not @painted.is_empty() {
+    every pixel in 0..tile_pixels {
+      every k in 0..samples_per_pixel {
+        if visible.has(pixel, k) {
+          depths.depth(@depths.left, @depths.top, pixel, k) == @depths.samples[pixel][k]
+        }
+      }
+    }
+  }
 
   // README.md's rules for counting bytes.
   spec stores = not (old @painted).is_empty()

@@ -8,6 +8,16 @@ spec fn Bin.has_tile(self, left: Int, top: Int) -> Bool {
   @area.has(left, top) and left % tile_side == 0 and top % tile_side == 0
 }
 
+// A tile in which nothing was painted isn't stored, so it mustn't have any new depths.
+spec fn has_unpainted_depths_of(tile: OpenTile, stored: DepthTile) -> Bool {
+  every pixel in 0..tile_pixels {
+    every k in 0..samples_per_pixel {
+      tile.painted.has(pixel, k)
+        or tile.depths.samples[pixel][k] == stored.depth(tile.left, tile.top, pixel, k)
+    }
+  }
+}
+
 // `positions` and `list` agree with each other, and with the bin.
 spec fn OpenTiles.belongs_to(self, bin: Bin) -> Bool {
   bin.slots.size == tiles_per_bin
@@ -20,6 +30,7 @@ spec fn OpenTiles.belongs_to(self, bin: Bin) -> Bool {
         and position == i
         and tile.depths.left == tile.left
         and tile.depths.top == tile.top
+        and has_unpainted_depths_of(tile, bin.slots[number_of(tile)].depths)
     }
 }
 
