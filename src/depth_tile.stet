@@ -155,14 +155,64 @@ pub spec fn stands_for(stored: Facet?, drawn: Facet?) -> Bool {
   }
 }
 
+pub spec fn is_shown(facet: Facet, layers: [Layer], visible: Mask) -> Bool {
+  opaque
+
+  any pixel in 0..tile_pixels {
+    any k in 0..samples_per_pixel {
+      visible.has(pixel, k) and facet_in(layers, pixel, k) == some(facet)
+    }
+  }
+}
+
+// Each of these has a visible sample, and no two are in the same plane.
+pub spec fn are_different_planes(planes: [Facet], layers: [Layer], visible: Mask) -> Bool {
+  every j, later in planes {
+    is_shown(later, layers, visible) and every i in 0..j { not planes[i].is_coplanar_with(later) }
+  }
+}
+
+pub spec fn have_over_seven_planes(layers: [Layer], visible: Mask) -> Bool {
+  opaque
+
+  any planes: List<Facet> {
+    planes.size > 7 and are_different_planes(planes, layers, visible)
+  }
+}
+
+// Whether a tile that holds these layers has no plane to spare, and no earlier form would do.
+pub spec fn DepthTile.is_smallest_for(self, layers: [Layer], visible: Mask) -> Bool {
+  is_full = every pixel in 0..tile_pixels {
+    every k in 0..samples_per_pixel {
+      not visible.has(pixel, k) or facet_in(layers, pixel, k) is not none
+    }
+  }
+
+  match self {
+    :cleared => true
+    :single_plane(facet) => is_shown(facet, layers, visible)
+    :indexed(indexed) => are_different_planes(indexed.planes, layers, visible)
+      and (indexed.planes.size > 1 or indexed.planes.size == 1 and not is_full)
+    :expanded(_) => false
+  }
+}
+
 // Stores the visible samples in the first form that holds them, or returns none if they lie on too
 // many planes. A sample that's in no layer isn't drawn.
 pub fn DepthTile.pack(layers: [Layer], visible: Mask) -> DepthTile? {
   claim if result is some(tile) { tile.holds(layers, visible) }
+  claim if are_apart(layers) {
+    if result is some(tile) {
+      tile.is_smallest_for(layers, visible)
+    } else {
+      have_over_seven_planes(layers, visible)
+    }
+  }
 
   var indices = Indices {}, planes = List<Facet>()
   for done, layer in layers {
     invariant planes.size <= max_planes
+    invariant if are_apart(layers) { are_different_planes(planes, layers, visible) }
     invariant every pixel in 0..tile_pixels {
       every k in 0..samples_per_pixel {
         indices.of_sample(pixel, k) <= planes.size
@@ -179,12 +229,19 @@ pub fn DepthTile.pack(layers: [Layer], visible: Mask) -> DepthTile? {
     samples = layer.samples.intersection(visible)
     if samples.is_empty() { continue }
 
+    proof if are_apart(layers) { a_layer_is_shown(layers, done, visible) }
     position = planes.find_where(plane => plane.shares_plane_with(layer.facet)) else planes.size
     if position == planes.size { planes.push(layer.facet) }
+    prove if are_apart(layers) { are_different_planes(planes, layers, visible) }
+    proof if are_apart(layers) and planes.size > 7 {
+      eight_planes_are_over_seven(planes, layers, visible)
+    }
+
     if planes.size > max_planes { return none }
     indices.set(samples, position + 1)
   }
 
+  prove layers[..layers.size] == layers
   if planes.is_empty() { return :cleared }
   if visible.without(indices.samples_with(1)).is_empty() { return :single_plane(planes[0]) }
   :indexed(Box.of(Indexed { indices, planes }))
@@ -247,6 +304,14 @@ pub fn DepthTile.form(self) -> DepthForm {
 
 // The bytes that it takes to load or store this tile.
 pub fn DepthTile.bytes(self) -> Int {
+  // This is README.md's table of depth forms, so it spells out its numbers.
+  claim match self {
+    :cleared => result == 0
+    :single_plane(_) => result == 36
+    :indexed(indexed) => result == 48 + 36 * indexed.planes.size and indexed.planes.size <= 7
+    :expanded(_) => result == 512
+  }
+
   match self {
     :cleared => 0
     :single_plane(_) => facet_bytes

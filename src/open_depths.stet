@@ -5,7 +5,9 @@ part proofs/open_depths
 
 import ./depth_tile {
   DepthTile, Layer, a_stand_in_has_the_same_depth, are_apart, depth_on, depths_on_a_facet, facet_in,
+  have_over_seven_planes,
 }
+import ./facet { Facet }
 import ./grid { Mask, TileSamples, all_samples, no_samples, samples_per_pixel, tile_pixels }
 import ./outline { PixelCoordinate }
 import ./triangle { Prepared }
@@ -30,6 +32,26 @@ pub type OpenDepths {
     }
   }
 
+// The facet that sample k of a pixel belongs to.
+pub spec fn OpenDepths.facet(self, pixel: Int, k: Int) -> Facet? { facet_in(@layers, pixel, k) }
+
+pub spec fn OpenDepths.is_forgotten(self, pixel: Int, k: Int) -> Bool { @forgotten.has(pixel, k) }
+
+// README.md's rules for choosing a depth form.
+pub spec fn OpenDepths.takes_form(self, tile: DepthTile, visible: Mask) -> Bool {
+  opaque
+
+  has_forgotten = any pixel in 0..tile_pixels {
+    any k in 0..samples_per_pixel { visible.has(pixel, k) and @is_forgotten(pixel, k) }
+  }
+
+  if tile is :expanded(_) {
+    has_forgotten or have_over_seven_planes(@layers, visible)
+  } else {
+    not has_forgotten and tile.holds(@layers, visible) and tile.is_smallest_for(@layers, visible)
+  }
+}
+
 pub inline fn OpenDepths.new(
   tile: DepthTile,
   left: PixelCoordinate,
@@ -38,6 +60,13 @@ pub inline fn OpenDepths.new(
   claim result.left == left, result.top == top
   claim every pixel in 0..tile_pixels {
     every k in 0..samples_per_pixel { result.samples[pixel][k] == tile.depth(left, top, pixel, k) }
+  }
+
+  claim every pixel in 0..tile_pixels {
+    every k in 0..samples_per_pixel {
+      result.facet(pixel, k) == tile.facet(pixel, k)
+        and result.is_forgotten(pixel, k) == (tile is :expanded(_))
+    }
   }
 
   OpenDepths {
@@ -57,6 +86,17 @@ pub inline fn OpenDepths.test_and_store(edit self, triangle: Prepared, covered: 
       wins = covered.has(pixel, k) and depth < (old @samples)[pixel][k]
       result.has(pixel, k) == wins
         and @samples[pixel][k] == if wins { depth } else { (old @samples)[pixel][k] }
+    }
+  }
+
+  claim every pixel in 0..tile_pixels {
+    every k in 0..samples_per_pixel {
+      if result.has(pixel, k) {
+        @facet(pixel, k) == some(triangle.facet) and not @is_forgotten(pixel, k)
+      } else {
+        @facet(pixel, k) == (old self).facet(pixel, k)
+          and @is_forgotten(pixel, k) == (old self).is_forgotten(pixel, k)
+      }
     }
   }
 
@@ -103,6 +143,7 @@ inline fn add_layer(edit layers: List<Layer>, newest: Layer) {
 
 // Stores the visible samples in the first form that holds them.
 pub inline fn OpenDepths.pack(self, visible: Mask) -> DepthTile {
+  claim @takes_form(result, visible)
   claim every pixel in 0..tile_pixels {
     every k in 0..samples_per_pixel {
       if visible.has(pixel, k) { result.depth(@left, @top, pixel, k) == @samples[pixel][k] }

@@ -75,7 +75,7 @@ pub inline fn OpenTile.close(
   }
 
   claim if not @painted.is_empty() {
-    every pixel in 0..tile_pixels {
+    @depths.takes_form(depths, visible) and every pixel in 0..tile_pixels {
       every k in 0..samples_per_pixel {
         if visible.has(pixel, k) {
           depths.depth(@depths.left, @depths.top, pixel, k) == @depths.samples[pixel][k]

@@ -1,4 +1,5 @@
-// Why the planes that a tile stores give the depths of the triangles that were drawn.
+// Why the planes that a tile stores give the depths of the triangles that were drawn, and why
+// they're the ones that count.
 
 part of depth_tile
 
@@ -23,4 +24,23 @@ pub proof fn a_stand_in_has_the_same_depth(
   claim depth_on(stored, left, top, pixel, k) == depth_on(drawn, left, top, pixel, k)
 
   if stored is some(plane) and drawn is some(facet) { coplanar_facets_have_one_plane(plane, facet) }
+}
+
+proof fn a_layer_is_shown(layers: [Layer], i: Int, visible: Mask) {
+  require are_apart(layers), 0 <= i < layers.size
+  require not layers[i].samples.intersection(visible).is_empty()
+
+  claim is_shown(layers[i].facet, layers, visible)
+
+  prove every pixel in 0..tile_pixels {
+    every k in 0..samples_per_pixel {
+      if layers[i].samples.has(pixel, k) { facet_in(layers, pixel, k) == some(layers[i].facet) }
+    }
+  }
+}
+
+proof fn eight_planes_are_over_seven(planes: List<Facet>, layers: [Layer], visible: Mask) {
+  require planes.size > 7, are_different_planes(planes, layers, visible)
+
+  claim have_over_seven_planes(layers, visible)
 }
