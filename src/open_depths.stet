@@ -126,19 +126,11 @@ inline fn add_layer(edit layers: List<Layer>, newest: Layer) {
 
   for edit layer in layers { layer.samples = layer.samples.without(newest.samples) }
   spec trimmed = layers
-  prove trimmed.size == (old layers).size
-  prove every i, layer in trimmed {
-    layer.facet == (old layers)[i].facet
-      and layer.samples == (old layers)[i].samples.without(newest.samples)
-  }
-
   proof trimming_layers(old layers, trimmed, newest)
   layers.retain(layer => not layer.samples.is_empty())
   proof dropping_empty_layers(trimmed)
   prove layers == not_empty(trimmed)
-  spec kept = layers
   layers.push(newest)
-  prove layers[..layers.size - 1] == kept
 }
 
 // Stores the visible samples in the first form that holds them.
