@@ -1,6 +1,6 @@
 # multisample
 
-A Stet package that shows what smooth edges cost in memory traffic. It draws depth-tested triangles at eight samples per pixel, stores only each pixel's distinct colors, and counts the bytes that each draw reads and writes.
+A Stet package that shows what smooth edges cost in memory traffic. It draws depth-tested triangles at eight samples per pixel, stores only each pixel's distinct colors and each tile's depth planes, and counts the bytes that each draw reads and writes.
 
 Add it with `stet add DIR gfx/multisample`, where DIR is this folder.
 
@@ -28,7 +28,7 @@ a pixel on an edge is 804000ff
 .+++........
 ```
 
-The demo draws a larger scene, prints what each draw cost, and saves picture.bmp and tiles.bmp:
+The demo draws a larger scene, prints what each draw cost, and saves picture.bmp, with the maps of color and depth forms in tiles.bmp and depths.bmp:
 
     stet build demo/main.stet -o tmp/demo && tmp/demo
 
@@ -41,14 +41,16 @@ The demo draws a larger scene, prints what each draw cost, and saves picture.bmp
 | `draw_shaded(triangles, fragment => color)` | The same, with a color that you choose for each pixel from the fragment's `x`, `y`, `triangle` and `color`. |
 | `clear(background)` | Clears colors and depths. |
 | `resolve()` | Returns the averaged `Picture`, with `pixels` and `at(x, y)`. |
-| `tile_map()` | Returns each tile's `form` and `bytes`, with `at(column, row)`, `count(form)` and `bytes()`. |
+| `tile_map()` | Returns the `form` and `bytes` of each tile's colors, with `at(column, row)`, `count(form)` and `bytes()`. |
+| `depth_map()` | The same for each tile's depths, as a `DepthMap` of `DepthInfo`, whose form is a `DepthForm`. |
 | `samples_at(x, y)` | Returns one pixel's eight colors. |
+| `depths_at(x, y)` | Returns their eight depths, in steps of 2^-24, with `none` for a sample that isn't drawn. |
 
 A vertex's x and y are in pixels from the top left, within ±32,768, and its z runs from 0 (near) to 1 (far). Triangles may hang over the target's border, but clipping to those ranges is up to you: any other vertex fails the whole draw with `BadVertex`. The 16.8 fixed-point positions, the sample pattern and the top-left rule are Direct3D's.
 
 ## Tile forms
 
-A tile is 4 by 4 pixels. After each draw, it's in the first form that can hold its samples.
+A tile is 4 by 4 pixels. After each draw, its colors are in the first form that can hold them.
 
 | Form | Map | Holds | Bytes |
 |-|-|-|-|
@@ -57,26 +59,38 @@ A tile is 4 by 4 pixels. After each draw, it's in the first form that can hold i
 | `indexed` | `+` | a list of up to four colors for each pixel, and a 2-bit index for each sample | 32, and 4 for each listed color: 96 to 288 |
 | `expanded` | `#` | anything | 512 |
 
+Its depths have a form of their own. A drawn sample belongs to the plane of the triangle that won it, and triangles whose snapped corners lie exactly in one plane share it, whatever their colors or draws. A plane is stored as three corners.
+
+| Form | Map | Holds | Bytes |
+|-|-|-|-|
+| `cleared` | `.` | no drawn sample | 0 |
+| `single_plane` | `o` | every sample drawn, all on one plane | 36 |
+| `indexed` | `+` | up to seven planes, and a 3-bit index for each sample, which can also say "not drawn" | 48, and 36 for each plane: 84 to 300 |
+| `expanded` | `#` | any depths | 512 |
+
+When a draw that won a sample in a tile ends, the depths take the first form that holds them. A plane with no sample left doesn't count, and nor do pixels past the target's border. An expanded tile has forgotten its planes, so it stays expanded until a clear, or until one draw wins all of its samples.
+
 ## How bytes are counted
 
-A draw works as a binning GPU does: it loads a whole tile at most once, and stores it at most once. To see the cost with no such cache, draw one triangle at a time. `Traffic` has three parts, each with `read` and `written`, and `add` sums the draws of a frame.
+A draw works as a binning GPU does: it loads a whole tile at most once, and stores it at most once. To see the cost with no such cache, draw one triangle at a time. `Traffic` has four parts, each with `read` and `written`. `add` sums the draws of a frame, and `total()` is what really moved, which is the first two.
 
 - `color`: a tile in which the draw wins a sample is written in its new form. It's first read in its old form, unless the draw won every sample.
-- `depth`: a tile's 512 bytes are read if the draw covers a sample, and written if it wins one. Depths aren't compressed, but cleared ones cost nothing to read.
-- `uncompressed_color`: what `color` would be if every tile that's been drawn on took 512 bytes.
+- `depth`: a tile's depths are read in their old form if the draw covers a sample, and written in their new form if it wins one.
+- `uncompressed_color` and `uncompressed_depth`: what those would be if every tile that's been drawn on took 512 bytes for each.
 
 The few bits that name a tile's form are taken to be on chip, so they aren't counted, and a clear is free. A resolve reads `tile_map().bytes()`.
 
 ## What's proved and what's tested
 
 Proved, for every target and every call that returns:
-- **Compression loses nothing.** A new or cleared target holds only its background, and a clear keeps its size. After a draw, each sample has the color and depth that it would have if every sample were stored separately. That covers sorting into bins, the vector rasterizer, the depth test, laying new samples over old ones, and packing.
+- **Compression loses nothing.** A new or cleared target holds only its background, and a clear keeps its size. After a draw, each sample has the color and depth that it would have if every sample were stored separately. That covers sorting into bins, the vector rasterizer, the depth test, laying new samples over old ones, and packing and unpacking both colors and depths. `samples_at` and `depths_at` return those values.
 - **A sample shows the nearest triangle that covers it,** by the rounded depths. The earlier one wins a tie, and a sample that's covered is never skipped.
 - **Each pixel of a resolve is the average of that pixel's eight samples,** with each channel rounded to the nearest value.
-- **Every tile is always in the smallest form that holds it.** `tile_map` gives that form, and its bytes are those in the table above. Pixels past the target's border count as copies of the tile's first sample.
+- **Every tile's colors are always in the smallest form that holds them.** `tile_map` gives that form, and its bytes are those in the table above. Pixels past the target's border count as copies of the tile's first sample.
+- **A tile's depths are stored in the first form that holds them,** at the table's price, given which triangle won each sample. They're expanded just if its samples inside the target lie on more than seven planes, or if one of those still has its depth from an expanded tile. Planes are compared exactly.
 - **Two triangles on opposite sides of a shared edge never claim the same sample,** however their corners are ordered. One of them claims each sample that's strictly inside their other four edges, so there's no crack. A triangle claims all that's strictly inside it, and nothing that's strictly outside.
 - **A depth is the exact value, rounded down** to a multiple of 2^-24, and it's never outside the range of its corners' depths. Coplanar triangles always tie. Two that fold over a shared edge tie on that edge, so the later one never takes a sample there from the earlier.
-- **A tile's load and store are priced by the rules above,** given which of its samples the draw won, and whether it had been drawn on. A tile's colors don't change unless it's counted as stored.
+- **A tile's load and store are priced by the rules above,** given which of its samples the draw won. A tile's colors and depths don't change unless it's counted as stored.
 - **A draw is refused only if a vertex is out of range,** and always then. A refused draw leaves the target as it was.
 
 Where those proofs stop:
@@ -85,24 +99,32 @@ Where those proofs stop:
 - They assume that Stet's parallel loops give a plain loop's result.
 
 Only tested:
-- The byte counts of a whole draw: that it opens each tile that it covers once and no others, knows which had been drawn on, and adds up their traffic.
+- The byte counts of a whole draw: that it opens each tile that it covers once and no others, and adds up their traffic.
+- The depth forms after a whole draw, as `depth_map` shows them. Loading a tile, giving a triangle its samples and storing the tile are each proved to follow the rules for planes, but no claim joins those steps.
 - Snapping, the sample positions, and that it's the top-left rule which decides a sample on an edge.
-- `BadVertex`'s fields and message, `Traffic`'s sums, and `TileMap`'s methods and text.
-- That a thin triangle takes memory for its length, and not for its bounding box.
+- `BadVertex`'s fields and message, `Traffic`'s sums, and the two maps' methods and text.
+- That a thin triangle takes memory for its length, and not for its bounding box, and that compressed depths take less than a depth for each sample would.
 
-The main test compares samples, pictures, tile forms and byte counts with those of a plain target that stores every sample (tests/plain.tests), after each flat or shaded draw of random scenes. On real threads, test/full_size.stet checks that a full-HD mesh has no cracks or overlaps, and is the same when it's shaded, or drawn a triangle at a time.
+The main test compares colors, depths, pictures, both kinds of form and byte counts with those of a plain target that stores every sample (tests/plain.tests), after each flat or shaded draw of random scenes. On real threads, test/full_size.stet checks that a full-HD mesh has no cracks or overlaps, and is the same when it's shaded, or drawn a triangle at a time.
 
-Making a target of an allowed size, `clear` and `tile_map` are proved never to panic, unless memory runs out. That isn't proved of a draw or a resolve, whose indexes and overflow are checked at run time. Asking for a pixel outside the target panics, and so does a side that isn't from 1 to 32,768.
+Making a target of an allowed size, `clear`, `tile_map` and `depth_map` are proved never to panic, unless memory runs out. That isn't proved of a draw, a resolve or `depths_at`, whose indexes and overflow are checked at run time. Asking for a pixel outside the target panics, and so does a side that isn't from 1 to 32,768.
 
 ## Speed and memory
 
-bench/main.stet times frames of 1920 by 1080. On four cores with AVX2:
+bench/main.stet times frames of 1920 by 1080. These are the best of five runs on four cores with AVX2, beside those of the last version that kept every depth, on the same machine:
 
-| Frame | Drawing | Resolving |
+| Frame | Drawing | With uncompressed depths | Resolving |
+|-|-|-|-|
+| 100 large triangles | 29 ms | 23 ms | 1.7 ms |
+| 50,000 medium triangles | 107 ms | 78 ms | 7 ms |
+| 1,000,000 small triangles | 341 ms | 241 ms | 9 ms |
+| 100,000 draws of one small triangle | 300 ms | 242 ms | 9 ms |
+
+Each draw unpacks the depths of every tile that it covers, so it pays to batch. With one large triangle or 1,000 medium ones to a draw, those frames take about twice as long as they did with uncompressed depths.
+
+A side can be up to 32,768 pixels. Each square of 32 by 32 pixels that a triangle has touched takes under 7 KB, and untouched squares take almost none. That's about 7 bytes a pixel, and includes every tile's single color and single plane. Indexed depths take about 170 to 430 bytes more for a tile, and expanded ones 512. While a draw runs, each triangle also takes 8 to 16 bytes for each square that it touches.
+
+| One plane filling | Time | Memory |
 |-|-|-|
-| 100 large triangles | 19 ms | 1.5 ms |
-| 50,000 medium triangles | 57 ms | 6 ms |
-| 1,000,000 small triangles | 180 ms | 8 ms |
-| 100,000 draws of one small triangle | 190 ms | 7 ms |
-
-A side can be up to 32,768 pixels. A tile that's been drawn on takes 512 bytes besides its colors, and each square of 32 by 32 pixels that a triangle has touched takes under 5 KB. That's about 36 bytes a pixel where the picture is filled, and untouched squares take almost none. While a draw runs, each triangle also takes 8 to 16 bytes for each square that it touches. Filling and resolving 16,384 by 16,384 takes 6 seconds and 11 GB.
+| 8,192 by 8,192 | 0.4 s | 0.45 GB, down from 2.4 |
+| 16,384 by 16,384, with a resolve | 1.7 s | 2.8 GB, down from 11 |
