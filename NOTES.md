@@ -1,7 +1,7 @@
 # Notes
 
 ## Open questions
-- **Should the benchmark's checksums cover the new depth bytes?** They were made from the pictures and `Traffic.total()`, which compressed depths make smaller, and they have to stay the same. So they now add up the color bytes and the uncompressed depth bytes, which is what that total used to be.
+- **Is it right that a tile which a scissor cuts through has its colors read?** The scissor's ticket says that they aren't, if the draw wins all the samples there that it can reach. But a tile is stored whole, so the pixels beyond the scissor would be lost without that read, which breaks rule 1, and leaving it out of the count would break rule 5. So it's read and counted, in the uncompressed figure too. On 4 by 4 in one color, a nearer quad with the scissor (0, 0, 2, 4) reads 4 bytes of color, where the ticket's words give 0. None of the ticket's cases is affected.
 
 ## Rules that must always hold
 1. My picture is exactly the one I'd get with every sample stored separately. So are each sample's depth and color, whatever forms its tile has been through.
@@ -11,6 +11,8 @@
 5. The bytes that a draw reports are those of the forms that it loaded and stored, for depths as for colors.
 6. A draw that's refused changes nothing.
 7. Between draws, only a tile whose depths are expanded keeps a depth for each sample.
+8. Inside its scissor, a draw gives each sample the color and depth that it would with no scissor. Beyond it, no sample changes.
+9. A shader is never asked about a pixel beyond the scissor.
 
 ## Other rules
 - x and y snap to the nearest 256th of a pixel, and z to the nearest 2^-24. Halves go up.
@@ -30,3 +32,4 @@
 - The uncompressed figures add up over a frame, and are no part of the total.
 - Winning a sample counts as a write even if its color stays the same.
 - Where a tile overhangs the target, the pixels outside never affect its forms. Where its colors are indexed, each costs one color.
+- Pixels beyond a scissor are still part of their tile, unlike those past the target's border. They count toward its forms, and a draw that can't reach them hasn't won all of the tile's samples.
