@@ -240,7 +240,7 @@ inline fn Bin.draw_in_tile(
   }
 
   proof samples_of_a_tile(self, left, top)
-  covered = triangle.outline.coverage(left, top).intersection(@visible_samples(left, top))
+  covered = triangle.outline.coverage(left, top).intersection(@area.samples_in_tile(left, top))
   prove every at: Sample {
     if @area.has(at.x, at.y) and at.is_in_tile(left, top) {
       covered.has(at.pixel(), at.k) == triangle.outline.covers_sample(at)
@@ -307,7 +307,7 @@ inline fn Bin.close_all(edit self, take open: OpenTiles, background: Color) -> T
     }
 
     proof samples_of_a_tile(old self, tile.left, tile.top)
-    visible = @visible_samples(tile.left, tile.top)
+    visible = @area.samples_in_tile(tile.left, tile.top)
     edit slot = @slots[tile_number(tile.left, tile.top)]
     traffic.add(tile.close(edit slot.colors, edit slot.depths, visible, background))
     proof if not tile.painted.is_empty() {
@@ -322,37 +322,6 @@ inline fn Bin.close_all(edit self, take open: OpenTiles, background: Color) -> T
   }
 
   traffic
-}
-
-// The samples of a tile that are inside the target.
-inline fn Bin.visible_samples(self, left: Int, top: Int) -> Mask {
-  claim every pixel in 0..tile_pixels {
-    result.of_pixel(pixel)
-      == if left + pixel % tile_side < @area.right and top + pixel / tile_side < @area.bottom {
-        0xff
-      } else {
-        0
-      }
-  }
-
-  (columns, rows) = (@area.right - left, @area.bottom - top)
-  if columns >= tile_side and rows >= tile_side { return all_samples }
-
-  var visible = no_samples
-  for pixel in 0..tile_pixels {
-    invariant every each in 0..tile_pixels {
-      visible.of_pixel(each)
-        == if each < pixel and each % tile_side < columns and each / tile_side < rows {
-          0xff
-        } else {
-          0
-        }
-    }
-
-    if pixel % tile_side < columns and pixel / tile_side < rows { visible.add(pixel, 0xff) }
-  }
-
-  visible
 }
 
 pub fn Bin.samples_at(self, background: Color, x: Size, y: Size) -> PixelSamples {

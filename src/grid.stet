@@ -204,6 +204,35 @@ pub inline fn Rect.intersection(self, other: Rect) -> Rect {
   }
 }
 
+// The samples that are inside the rectangle, of the tile that starts at the pixel (left, top).
+pub inline fn Rect.samples_in_tile(self, left: Size, top: Size) -> Mask {
+  claim every pixel in 0..tile_pixels {
+    result.of_pixel(pixel)
+      == if @has(left + pixel % tile_side, top + pixel / tile_side) { 0xff } else { 0 }
+  }
+
+  if left + tile_side <= @right and top + tile_side <= @bottom and @left <= left and @top <= top {
+    return all_samples
+  }
+
+  var inside = no_samples
+  for pixel in 0..tile_pixels {
+    invariant every each in 0..tile_pixels {
+      inside.of_pixel(each)
+        == if each < pixel and @has(left + each % tile_side, top + each / tile_side) {
+          0xff
+        } else {
+          0
+        }
+    }
+
+    (x, y) = (left + pixel % tile_side, top + pixel / tile_side)
+    if @left <= x < @right and @top <= y < @bottom { inside.add(pixel, 0xff) }
+  }
+
+  inside
+}
+
 // Visits the first pixel of each tile that the rectangle reaches, row by row.
 pub inline fn Rect.each_tile(self, visit: fn(Int, Int)) {
   for top in (@top & -tile_side)..@bottom by tile_side {
