@@ -39,6 +39,14 @@ pub const tile_side = grid.tile_side
 // A width or a height, in pixels. No vertex could reach the far side of a larger target.
 pub type Side = Int where 1 <= it <= max_coordinate
 
+// The pixels that a draw may reach: those with left <= x < right and top <= y < bottom. It may hang
+// over the target, miss it, or hold no pixels.
+pub data Scissor { left: Int, top: Int, right: Int, bottom: Int }
+
+pub fn Scissor.new(left: Int, top: Int, right: Int, bottom: Int) -> Scissor {
+  Scissor { left, top, right, bottom }
+}
+
 pub type Target {
   pub readonly width: Side,
   pub readonly height: Side,
@@ -65,17 +73,24 @@ spec fn Target.is_cleared_to(self, background: Color) -> Bool {
   }
 }
 
-// Each sample is what it would be if they were all stored separately.
+// Each sample in `reach` is what it would be if they were all stored separately and there were no
+// scissor. The others are as they were.
 spec fn Target.is_drawn_from(
   self,
   before: Target,
   triangles: [Prepared?],
+  reach: Rect,
   shade: fn(Fragment) -> Color,
 ) -> Bool {
   @area() == before.area() and @background == before.background and every at: Sample {
     if @area().has(at.x, at.y) {
-      @stored(at) == before.stored(at)
-        .after_draw(nearest_of(triangles, range_list(0, triangles.size), at), at, shade)
+      @stored(at)
+        == if reach.has(at.x, at.y) {
+          before.stored(at)
+            .after_draw(nearest_of(triangles, range_list(0, triangles.size), at), at, shade)
+        } else {
+          before.stored(at)
+        }
     }
   }
 }
@@ -103,17 +118,19 @@ pub fn Target.clear(edit self, background: Color) {
 }
 
 // Draws the triangles in order, each in its own color. A sample takes a triangle's color if the
-// triangle covers it and is strictly nearer than what's there.
+// triangle covers it and is strictly nearer than what's there. No sample beyond the scissor is
+// covered.
 //
 // Returns the bytes that moved. Each tile is loaded at most once and stored at most once.
-pub fn Target.draw(edit self, triangles: [Triangle]) -> Traffic fails BadVertex {
+pub fn Target.draw(edit self, triangles: [Triangle], scissor: Scissor? = none) -> Traffic
+    fails BadVertex {
   claim succeeds == are_in_range(triangles)
   claim if fails { identical(self, old self) }
   claim if succeeds {
-    @is_drawn_from(old self, prepare_all(triangles), fragment => fragment.color)
+    @is_drawn_from(old self, prepare_all(triangles), @reach(scissor), fragment => fragment.color)
   }
 
-  @draw_shaded(triangles, fragment => fragment.color)
+  @draw_shaded(triangles, fragment => fragment.color, scissor)
 }
 
 // Like `draw`, but `shade` chooses the colors. It's called once for each pixel in which a triangle
@@ -122,13 +139,16 @@ pub fn Target.draw_shaded(
   edit self,
   triangles: [Triangle],
   shade: pure fn(Fragment) -> Color,
+  scissor: Scissor? = none,
 ) -> Traffic fails BadVertex {
   claim succeeds == are_in_range(triangles)
   claim if fails { identical(self, old self) }
-  claim if succeeds { @is_drawn_from(old self, prepare_all(triangles), shade) }
+  claim if succeeds {
+    @is_drawn_from(old self, prepare_all(triangles), @reach(scissor), shade)
+  }
 
   check_vertices(triangles)
-  @draw_prepared(prepare_all(triangles), shade)
+  @draw_prepared(prepare_all(triangles), @reach(scissor), shade)
 }
 
 // Returns the picture, in which each pixel is the average of its eight samples.
@@ -269,6 +289,20 @@ fn Target.area(self) -> Rect {
   claim every at: Sample { result.has(at.x, at.y) == (at.x < @width and at.y < @height) }
 
   Rect { left: 0, top: 0, right: @width, bottom: @height }
+}
+
+// The target's pixels that a draw with this scissor can reach.
+fn Target.reach(self, scissor: Scissor?) -> Rect {
+  claim every at: Sample {
+    result.has(at.x, at.y)
+      == (@area().has(at.x, at.y)
+        and if scissor is some(given) {
+          given.left <= at.x < given.right and given.top <= at.y < given.bottom
+        })
+  }
+
+  Scissor { left, top, right, bottom } = scissor else return @area()
+  @area().intersection(Rect { left, top, right, bottom })
 }
 
 fn Target.tile_at(self, x: Size, y: Size) -> read Tile {

@@ -113,12 +113,14 @@ inline fn tile_number(x: Size, y: Size) -> Int {
   y % bin_side / tile_side * tiles_across + x % bin_side / tile_side
 }
 
-// Each sample shows the nearest triangle in the queue, if that's nearer than what it had before.
+// Each sample in `reach` shows the nearest triangle in the queue, if that's nearer than what it had
+// before. The others are as they were.
 pub spec fn Bin.is_drawn_from(
   self,
   before: Bin,
   triangles: [Prepared?],
   queue: [Size],
+  reach: Rect,
   background: Color,
   shade: fn(Fragment) -> Color,
 ) -> Bool {
@@ -127,20 +129,25 @@ pub spec fn Bin.is_drawn_from(
     and every at: Sample {
       if @area.has(at.x, at.y) {
         @stored(background, at)
-          == before.stored(background, at).after_draw(nearest_of(triangles, queue, at), at, shade)
+          == if reach.has(at.x, at.y) {
+            before.stored(background, at).after_draw(nearest_of(triangles, queue, at), at, shade)
+          } else {
+            before.stored(background, at)
+          }
       }
     }
 }
 
-// Draws the triangles whose numbers are in `queue`.
+// Draws the triangles whose numbers are in `queue`, on the pixels that are in `reach`.
 pub simd fn Bin.draw(
   edit self,
   triangles: [Prepared?],
   queue: [Size],
+  reach: Rect,
   background: Color,
   shade: pure fn(Fragment) -> Color,
 ) -> Traffic {
-  claim @is_drawn_from(old self, triangles, queue, background, shade)
+  claim @is_drawn_from(old self, triangles, queue, reach, background, shade)
 
   @slots.grow_to(tiles_per_bin, Slot {})
   var open = OpenTiles {}
@@ -156,7 +163,9 @@ pub simd fn Bin.draw(
   for position, number in queue {
     invariant every at: Sample {
       if @area.has(at.x, at.y) {
-        if nearest_of(triangles, queue[..position], at) is some(hit) and hit.depth < @depth(at) {
+        if reach.has(at.x, at.y)
+            and nearest_of(triangles, queue[..position], at) is some(hit)
+            and hit.depth < @depth(at) {
           open.depth(self, at) == hit.depth and open.color(at) == some(shade(hit.fragment(at)))
         } else {
           open.depth(self, at) == @depth(at) and open.color(at) is none
@@ -171,7 +180,7 @@ pub simd fn Bin.draw(
     }
 
     triangle = triangles[number] else panic("queued an empty triangle")
-    @draw_triangle(edit open, triangle, (x, y) => {
+    @draw_triangle(edit open, triangle, reach, (x, y) => {
       shade(Fragment { triangle: number, color: triangle.color, x, y })
     })
   }
@@ -184,13 +193,14 @@ inline fn Bin.draw_triangle(
   self,
   edit open: OpenTiles,
   triangle: Prepared,
+  reach: Rect,
   color_at: fn(Int, Int) -> Color,
 ) {
   proved require open.belongs_to(self)
   claim open.belongs_to(self)
   claim every at: Sample {
     if @area.has(at.x, at.y) {
-      if (old open).lets_in(self, triangle, at) {
+      if (old open).lets_in(self, triangle, reach, at) {
         open.depth(self, at) == depth_of(triangle, at)
           and open.color(at) == some(color_at(at.x, at.y))
       } else {
@@ -200,10 +210,10 @@ inline fn Bin.draw_triangle(
     }
   }
 
-  triangle.outline.bounds.intersection(@area).each_tile((left, top) => {
+  triangle.outline.bounds.intersection(@area.intersection(reach)).each_tile((left, top) => {
     invariant every at: Sample {
       if @area.has(at.x, at.y) {
-        if at.is_before_tile(left, top) and (old open).lets_in(self, triangle, at) {
+        if at.is_before_tile(left, top) and (old open).lets_in(self, triangle, reach, at) {
           open.depth(self, at) == depth_of(triangle, at)
             and open.color(at) == some(color_at(at.x, at.y))
         } else {
@@ -213,7 +223,7 @@ inline fn Bin.draw_triangle(
       }
     }
 
-    @draw_in_tile(edit open, triangle, left, top, color_at)
+    @draw_in_tile(edit open, triangle, reach, left, top, color_at)
   })
 }
 
@@ -221,6 +231,7 @@ inline fn Bin.draw_in_tile(
   self,
   edit open: OpenTiles,
   triangle: Prepared,
+  reach: Rect,
   left: PixelCoordinate,
   top: PixelCoordinate,
   color_at: fn(Int, Int) -> Color,
@@ -229,7 +240,7 @@ inline fn Bin.draw_in_tile(
   claim open.belongs_to(self)
   claim every at: Sample {
     if @area.has(at.x, at.y) {
-      if at.is_in_tile(left, top) and (old open).lets_in(self, triangle, at) {
+      if at.is_in_tile(left, top) and (old open).lets_in(self, triangle, reach, at) {
         open.depth(self, at) == depth_of(triangle, at)
           and open.color(at) == some(color_at(at.x, at.y))
       } else {
@@ -240,10 +251,12 @@ inline fn Bin.draw_in_tile(
   }
 
   proof samples_of_a_tile(self, left, top)
-  covered = triangle.outline.coverage(left, top).intersection(@area.samples_in_tile(left, top))
+  covered = triangle.outline.coverage(left, top)
+    .intersection(@area.intersection(reach).samples_in_tile(left, top))
   prove every at: Sample {
     if @area.has(at.x, at.y) and at.is_in_tile(left, top) {
-      covered.has(at.pixel(), at.k) == triangle.outline.covers_sample(at)
+      covered.has(at.pixel(), at.k)
+        == (reach.has(at.x, at.y) and triangle.outline.covers_sample(at))
     }
   }
 
@@ -307,6 +320,8 @@ inline fn Bin.close_all(edit self, take open: OpenTiles, background: Color) -> T
     }
 
     proof samples_of_a_tile(old self, tile.left, tile.top)
+
+    // The whole tile is stored, so this includes the samples that were beyond the draw's reach.
     visible = @area.samples_in_tile(tile.left, tile.top)
     edit slot = @slots[tile_number(tile.left, tile.top)]
     traffic.add(tile.close(edit slot.colors, edit slot.depths, visible, background))

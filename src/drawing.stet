@@ -16,19 +16,21 @@ fn prepare_all(triangles: [Triangle]) -> List<Prepared?> {
 inline fn Target.draw_prepared(
   edit self,
   triangles: [Prepared?],
+  reach: Rect,
   shade: pure fn(Fragment) -> Color,
 ) -> Traffic {
-  claim @is_drawn_from(old self, triangles, shade)
+  proved require reach.is_within(@area())
+  claim @is_drawn_from(old self, triangles, reach, shade)
 
   // The bins move into their jobs and back, so that a small draw doesn't visit the whole target.
-  queues = @sort_into_bins(triangles)
+  queues = @sort_into_bins(triangles, reach)
   spec sorted = queues
   var jobs = take_out(edit @bins, queues)
-  run(edit jobs, triangles, @background, shade)
+  run(edit jobs, triangles, reach, @background, shade)
   traffic = put_back(edit @bins, jobs)
   prove every number, each in @bins {
     if sorted.get(number) is some(queue) {
-      each.is_drawn_from((old @bins)[number], triangles, queue, @background, shade)
+      each.is_drawn_from((old @bins)[number], triangles, queue, reach, @background, shade)
     } else {
       identical(each, (old @bins)[number])
     }
@@ -42,15 +44,18 @@ inline fn Target.draw_prepared(
 inline fn run(
   edit jobs: [Job],
   triangles: [Prepared?],
+  reach: Rect,
   background: Color,
   shade: pure fn(Fragment) -> Color,
 ) {
-  claim every i, job in jobs { job.is_done((old jobs)[i], triangles, background, shade) }
+  claim every i, job in jobs {
+    job.is_done((old jobs)[i], triangles, reach, background, shade)
+  }
 
   jobs.parallel_chunks(jobs_per_batch, (start, edit batch) => {
     invariant every i, job in jobs {
       if i < start {
-        job.is_done((old jobs)[i], triangles, background, shade)
+        job.is_done((old jobs)[i], triangles, reach, background, shade)
       } else {
         identical(job, (old jobs)[i])
       }
@@ -60,13 +65,13 @@ inline fn run(
     for position, edit job in batch {
       invariant every i, each in batch {
         if i < position {
-          each.is_done(waiting[i], triangles, background, shade)
+          each.is_done(waiting[i], triangles, reach, background, shade)
         } else {
           identical(each, waiting[i])
         }
       }
 
-      job.traffic = job.bin.draw(triangles, job.queue, background, shade)
+      job.traffic = job.bin.draw(triangles, job.queue, reach, background, shade)
     }
   })
 }
@@ -129,10 +134,12 @@ type Job { number: Int, bin: Bin, queue: List<Size>, traffic: Traffic = Traffic 
 // The numbers of the triangles that touch each bin, in the order they're to be drawn.
 type Queues = Map<Int, List<Size>>
 
-fn Target.sort_into_bins(self, triangles: [Prepared?]) -> Queues {
+fn Target.sort_into_bins(self, triangles: [Prepared?], reach: Rect) -> Queues {
+  proved require reach.is_within(@area())
+
   // The triangles that a queue leaves out would have changed nothing.
   claim every at: Sample {
-    if @area().has(at.x, at.y) {
+    if reach.has(at.x, at.y) {
       nearest_of(triangles, queue_of(result, @width, at), at)
         == nearest_of(triangles, range_list(0, triangles.size), at)
     }
@@ -141,14 +148,14 @@ fn Target.sort_into_bins(self, triangles: [Prepared?]) -> Queues {
   var queues = Queues()
   for number, each in triangles {
     invariant every at: Sample {
-      if @area().has(at.x, at.y) {
+      if reach.has(at.x, at.y) {
         nearest_of(triangles, queue_of(queues, @width, at), at)
           == nearest_of(triangles, range_list(0, number), at)
       }
     }
 
     prepared = each else continue
-    bounds = prepared.outline.bounds.intersection(@area())
+    bounds = prepared.outline.bounds.intersection(reach)
     if not bounds.is_empty() {
       enqueue(edit queues, @width, prepared.outline, bounds, number)
     }
@@ -158,7 +165,7 @@ fn Target.sort_into_bins(self, triangles: [Prepared?]) -> Queues {
 }
 
 // Adds a triangle's number to the queue of each bin that it touches. `bounds` is the part of its
-// bounds that's in the target.
+// bounds that the draw can reach.
 inline fn enqueue(edit queues: Queues, width: Side, outline: Outline, bounds: Rect, number: Size) {
   proved require 0 <= bounds.left < bounds.right <= width,
     0 <= bounds.top < bounds.bottom <= max_coordinate

@@ -66,9 +66,11 @@ proof fn samples_of_a_tile(bin: Bin, left: PixelCoordinate, top: PixelCoordinate
   }
 }
 
-// Whether the triangle passes the depth test at a sample.
-spec fn OpenTiles.lets_in(self, bin: Bin, triangle: Prepared, at: Sample) -> Bool {
-  triangle.outline.covers_sample(at) and depth_of(triangle, at) < @depth(bin, at)
+// Whether the triangle reaches a sample, and passes the depth test there.
+spec fn OpenTiles.lets_in(self, bin: Bin, triangle: Prepared, reach: Rect, at: Sample) -> Bool {
+  reach.has(at.x, at.y)
+    and triangle.outline.covers_sample(at)
+    and depth_of(triangle, at) < @depth(bin, at)
 }
 
 proof fn averages_of_a_tile(

@@ -61,11 +61,12 @@ spec fn Job.is_done(
   self,
   before: Job,
   triangles: [Prepared?],
+  reach: Rect,
   background: Color,
   shade: fn(Fragment) -> Color,
 ) -> Bool {
   @number == before.number
-    and @bin.is_drawn_from(before.bin, triangles, before.queue, background, shade)
+    and @bin.is_drawn_from(before.bin, triangles, before.queue, reach, background, shade)
 }
 
 proof fn each_sample_is_in_its_bin(width: Side, height: Side, bins: [Bin]) {
