@@ -1,8 +1,8 @@
 // Draws random scenes on a Target and on a PlainTarget, and compares them after every draw.
 
-import multisample { Fragment, Target, Triangle, Vertex }
+import multisample { Fragment, Scissor, Target, Triangle, Vertex }
 import random { Rng }
-import ./plain { PlainTarget }
+import ./plain { PlainTarget, holds }
 import ./shapes { backdrop, exactly }
 
 type Pair { target: Target, plain: PlainTarget }
@@ -17,8 +17,8 @@ fn Pair.clear(edit self, background: u32) {
   @expect_same()
 }
 
-fn Pair.draw(edit self, triangles: [Triangle]) {
-  expect @target.draw(triangles) == @plain.draw(triangles, fragment => fragment.color)
+fn Pair.draw(edit self, triangles: [Triangle], scissor: Scissor? = none) {
+  expect @target.draw(triangles, scissor) == @plain.draw(triangles, at => at.color, scissor)
   @expect_same()
 }
 
@@ -35,10 +35,17 @@ fn Shader.color(self, at: Fragment, background: u32) -> u32 {
   }
 }
 
-fn Pair.draw_shaded(edit self, triangles: [Triangle], shader: Shader) {
+fn Pair.draw_shaded(edit self, triangles: [Triangle], shader: Shader, scissor: Scissor? = none) {
   background = @target.background
-  expect @target.draw_shaded(triangles, at => shader.color(at, background))
-    == @plain.draw(triangles, at => shader.color(at, background))
+  traffic = @target.draw_shaded(triangles, at => {
+    if scissor is some(given) and not holds(given, at.x, at.y) {
+      panic("shaded beyond the scissor")
+    }
+
+    shader.color(at, background)
+  }, scissor)
+
+  expect traffic == @plain.draw(triangles, at => shader.color(at, background), scissor)
   @expect_same()
 }
 
@@ -83,19 +90,40 @@ fn any_triangle(edit rng: Rng, target: Target, reaches: [F64]) -> Triangle {
   Triangle { corners, color: any_color(edit rng) }
 }
 
+// Where a scissor starts and ends, across a target of this size or down it. Most are in order.
+fn any_span(edit rng: Rng, size: Int) -> (Int, Int) {
+  (a, b) = (rng.between(-1, size + 1), rng.between(-1, size + 1))
+  match rng.below(8) {
+    0 => (a, b)
+    1 => (Int.min_value(), b)
+    2 => (a, Int.max_value())
+    3 => (min(a, b) / 4 * 4, max(a, b) / 4 * 4 + 4)
+    else => (min(a, b), max(a, b) + 1)
+  }
+}
+
+// Some draws get none, so that the others have full tiles to cut through.
+fn any_scissor(edit rng: Rng, target: Target) -> Scissor? {
+  if rng.chance(0.25) { return none }
+  (left, right) = any_span(edit rng, target.width)
+  (top, bottom) = any_span(edit rng, target.height)
+  Scissor { left, top, right, bottom }
+}
+
 // Each triangle's corners are within one of `reaches` of some pixel.
-// Every scene is drawn both flat and shaded.
+// Every scene is drawn both flat and shaded, and both with scissors and without.
 fn compare_scene(edit rng: Rng, width: Int, height: Int, largest_draw: Int, reaches: [F64]) {
-  is_shaded = each(false, true)
+  (is_shaded, has_scissors) = (each(false, true), each(false, true))
   var pair = Pair(width, height, any_color(edit rng))
   for _ in 0..6 {
     if rng.chance(0.1) { pair.clear(any_color(edit rng)) }
     count = rng.between(0, largest_draw)
     triangles = List.filled_by(count, _ => any_triangle(edit rng, pair.target, reaches))
+    scissor = if has_scissors { any_scissor(edit rng, pair.target) } else { none }
     if is_shaded {
-      pair.draw_shaded(triangles, Shader.all[rng.below(Shader.all.size)])
+      pair.draw_shaded(triangles, Shader.all[rng.below(Shader.all.size)], scissor)
     } else {
-      pair.draw(triangles)
+      pair.draw(triangles, scissor)
     }
   }
 }
@@ -134,13 +162,16 @@ fn triangle_on_plane(edit rng: Rng, target: Target, plane: Int) -> Triangle {
 
 // Each draw may use more planes than the last, and nearer ones.
 test "triangles that share a few planes" (seed: u64) {
+  has_scissors = each(false, true)
   var rng = random.new(seed)
   var pair = Pair(rng.between(1, 9), rng.between(1, 6), any_color(edit rng))
   for round in 0..10 {
     if rng.chance(0.05) { pair.clear(any_color(edit rng)) }
-    pair.draw(List.filled_by(rng.between(1, 16), _ => {
+    triangles = List.filled_by(rng.between(1, 16), _ => {
       triangle_on_plane(edit rng, pair.target, rng.between(0, 3 * round))
-    }))
+    })
+
+    pair.draw(triangles, if has_scissors { any_scissor(edit rng, pair.target) } else { none })
   }
 }
 

@@ -1,20 +1,30 @@
-import multisample { Target, Triangle, Vertex }
+import multisample { Scissor, Target, Triangle, Vertex }
 import random
 import tasks
-import ./shapes { rectangle }
+import ./shapes { backdrop, rectangle }
 
 // Returns how many tiles were drawn on. The test fails if the target and the draw ever hold more
 // than `bytes`.
-fn draw_within(bytes: Int, width: Int, height: Int, triangles: [Triangle]) -> Int {
+fn draw_within(
+  bytes: Int,
+  width: Int,
+  height: Int,
+  triangles: [Triangle],
+  scissor: Scissor? = none,
+) -> Int {
   tasks.isolated(limits: tasks.Limits { memory: bytes }, () => {
     var target = Target(width, height, 0)
-    target.draw(triangles).uncompressed_depth.written / 512
+    target.draw(triangles, scissor).uncompressed_depth.written / 512
   })
 }
 
 test "a thin diagonal takes no memory for the rest of the target" {
   corners = [Vertex(0.0, 0.0, 0.5), Vertex(4096.0, 4095.0, 0.5), Vertex(4095.0, 4096.0, 0.5)]
   expect draw_within(8 << 20, 4096, 4096, [Triangle { corners, color: 1 }]) >= 1024
+}
+
+test "a draw takes no memory beyond its scissor" {
+  expect draw_within(4 << 20, 4096, 4096, backdrop(0.5, 1), Scissor(2000, 2000, 2064, 2064)) == 256
 }
 
 test "tiles that aren't expanded don't keep a depth for each sample" {

@@ -1,7 +1,7 @@
 // A slow target that stores every sample separately. It shares no code or constant with the
 // package, and works out each depth exactly, as a weighted mean of the corners'.
 
-import multisample { DepthInfo, Fragment, TileInfo, Traffic, Triangle, Vertex }
+import multisample { DepthInfo, Fragment, Scissor, TileInfo, Traffic, Triangle, Vertex }
 
 // Direct3D's standard 8x pattern, in 16ths of a pixel from the pixel's center.
 const pattern = [(1, -3), (-1, 3), (5, 1), (-3, -5), (-5, 5), (-7, -1), (3, 7), (7, -7)]
@@ -34,7 +34,12 @@ pub fn PlainTarget.new(width: Int, height: Int, background: u32) -> PlainTarget 
   PlainTarget { width, height, background, samples }
 }
 
-pub fn PlainTarget.draw(edit self, triangles: [Triangle], shade: fn(Fragment) -> u32) -> Traffic {
+pub fn PlainTarget.draw(
+  edit self,
+  triangles: [Triangle],
+  shade: fn(Fragment) -> u32,
+  scissor: Scissor?,
+) -> Traffic {
   for edit sample in @samples { (sample.is_covered, sample.is_painted) = (false, false) }
   before = copy self
 
@@ -44,6 +49,7 @@ pub fn PlainTarget.draw(edit self, triangles: [Triangle], shade: fn(Fragment) ->
     columns = pixels_near(corners.map(corner => corner.x), @width)
     for y in pixels_near(corners.map(corner => corner.y), @height) {
       for x in columns {
+        if scissor is some(given) and not holds(given, x, y) { continue }
         for k, (dx, dy) in pattern {
           at = Corner { x: x * 256 + 128 + dx * 16, y: y * 256 + 128 + dy * 16 }
           depth = depth_at(corners, at) else continue
@@ -63,6 +69,10 @@ pub fn PlainTarget.draw(edit self, triangles: [Triangle], shade: fn(Fragment) ->
   }
 
   @traffic_since(before)
+}
+
+pub fn holds(scissor: Scissor, x: Int, y: Int) -> Bool {
+  scissor.left <= x < scissor.right and scissor.top <= y < scissor.bottom
 }
 
 // This follows the rules for counting bytes in README.md.
