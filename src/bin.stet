@@ -6,8 +6,9 @@ part proofs/bin
 import ./depth { cleared_depth }
 import ./depth_tile { DepthTile }
 import ./grid {
-  Color, Mask, PixelSamples, Rect, Sample, TileSamples, all_samples, no_samples, samples_per_pixel,
-  splat, steps_per_pixel, tile_pixels, tile_side, x_in_tile, y_in_tile,
+  Color, Mask, PixelSamples, Rect, Sample, TileSamples, a_part_has_no_other_pixel, all_samples,
+  no_samples, samples_per_pixel, splat, steps_per_pixel, tile_pixels, tile_side, x_in_tile,
+  y_in_tile,
 }
 import ./nearest { Stored, depth_of, nearest_of }
 import ./open_depths { OpenDepths }
@@ -149,6 +150,9 @@ pub simd fn Bin.draw(
 ) -> Traffic {
   claim @is_drawn_from(old self, triangles, queue, reach, background, shade)
 
+  // A shader is never asked about a pixel beyond the scissor.
+  claim before ask(_, fragment) { reach.has(fragment.x, fragment.y) }
+
   @slots.grow_to(tiles_per_bin, Slot {})
   var open = OpenTiles {}
   open.list.reserve(tiles_per_bin)
@@ -181,12 +185,15 @@ pub simd fn Bin.draw(
 
     triangle = triangles[number] else panic("queued an empty triangle")
     @draw_triangle(edit open, triangle, reach, (x, y) => {
-      shade(Fragment { triangle: number, color: triangle.color, x, y })
+      ask(shade, Fragment { triangle: number, color: triangle.color, x, y })
     })
   }
 
   @close_all(open, background)
 }
+
+// A claim can't name a closure's calls, so a shader must only be called through this.
+inline fn ask(shade: pure fn(Fragment) -> Color, fragment: Fragment) -> Color { shade(fragment) }
 
 // Tests the triangle's depths, and gives it the samples that it wins in `open`.
 inline fn Bin.draw_triangle(
@@ -251,8 +258,8 @@ inline fn Bin.draw_in_tile(
   }
 
   proof samples_of_a_tile(self, left, top)
-  covered = triangle.outline.coverage(left, top)
-    .intersection(@area.intersection(reach).samples_in_tile(left, top))
+  reachable = @area.intersection(reach).samples_in_tile(left, top)
+  covered = triangle.outline.coverage(left, top).intersection(reachable)
   prove every at: Sample {
     if @area.has(at.x, at.y) and at.is_in_tile(left, top) {
       covered.has(at.pixel(), at.k)
@@ -265,6 +272,7 @@ inline fn Bin.draw_in_tile(
   position = @open(edit open, left, top)
   edit tile = open.list[position]
   nearer = tile.depths.test_and_store(triangle, covered)
+  proof a_part_has_no_other_pixel(nearer, reachable)
   tile.paint(nearer, color_at)
 }
 

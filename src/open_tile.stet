@@ -47,6 +47,7 @@ pub inline fn OpenTile.paint(edit self, mask: Mask, color_at: fn(Int, Int) -> Co
       }
     }
 
+    prove mask.of_pixel(pixel) != 0
     color = color_at(@left + pixel % tile_side, @top + pixel / tile_side)
     @samples[pixel] = select(samples, splat(color), @samples[pixel])
   })

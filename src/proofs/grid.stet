@@ -58,3 +58,11 @@ proof fn the_first_byte_is_whole(whole: u64, rest: u64) {
   claim rest.trailing_zeros() & ~7 == 8 * first_byte(rest)
   claim u8.wrap(rest >> (8 * first_byte(rest))) == u8.wrap(whole >> (8 * first_byte(rest)))
 }
+
+pub proof fn a_part_has_no_other_pixel(some_of: Mask, whole: Mask) {
+  require every pixel in 0..tile_pixels {
+    every k in 0..samples_per_pixel { whole.has(pixel, k) or not some_of.has(pixel, k) }
+  }
+
+  claim every pixel in 0..tile_pixels { whole.of_pixel(pixel) != 0 or some_of.of_pixel(pixel) == 0 }
+}
