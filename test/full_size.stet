@@ -1,6 +1,6 @@
 // Runs the built package at real sizes and on real threads, which the other tests don't use.
 
-import multisample { Form, Target, Triangle, Vertex }
+import multisample { Form, Scissor, Target, Triangle, Vertex }
 import random
 import tasks
 
@@ -74,6 +74,26 @@ fn check_mesh() {
   check(shaded_traffic == traffic, "the same colors move the same bytes")
 }
 
+// The screen is split in four at a point that's in the middle of a tile.
+fn check_split_screen() {
+  triangles = mesh()
+  var whole = Target(width, height, 0), split = Target(width, height, 0)
+  _ = whole.draw(triangles)
+  for (left, right) in [(0, 957), (957, width)] {
+    for (top, bottom) in [(0, 541), (541, height)] {
+      _ = split.draw_shaded(
+        triangles,
+        at => if left <= at.x < right and top <= at.y < bottom { at.color } else { 0 },
+        Scissor(left, top, right, bottom),
+      )
+    }
+  }
+
+  check(split.resolve() == whole.resolve(), "four scissors give the picture that none does")
+  check(split.tile_map() == whole.tile_map(), "and the same color forms")
+  check(split.depth_map() == whole.depth_map(), "and the same depth forms")
+}
+
 fn check_largest_target() {
   var target = Target(32_768, 32_768, 0)
   corners = [
@@ -86,6 +106,13 @@ fn check_largest_target() {
   check(target.depths_at(32_764, 32_764).all(depth => depth is not none), "and has depths there")
   check(target.depth_map().at(8191, 8191).form == :indexed, "the depth map reaches that corner")
   check(target.samples_at(32_767, 32_767) == [0; 8], "a triangle ends at its far edge")
+
+  fill = [Vertex(32_768.0, 32_768.0, 0.0), Vertex(0.0, 32_768.0, 0.0), Vertex(32_768.0, 0.0, 0.0)]
+  last_pixel = Scissor(32_767, 32_767, 32_768, 32_768)
+  traffic = target.draw([Triangle { corners: fill, color: 2 }], last_pixel)
+  check(target.samples_at(32_767, 32_767) == [2; 8], "a scissor reaches the far corner")
+  check(target.samples_at(32_764, 32_764) == [1; 8], "and leaves the rest of its tile alone")
+  check(traffic.uncompressed_color.written == 512, "and no other tile is stored")
 }
 
 // A depth for each sample would take over 2 GB.
@@ -101,6 +128,7 @@ fn check_filled_target() {
 
 fn main() {
   check_mesh()
+  check_split_screen()
   check_largest_target()
   check_filled_target()
 }
