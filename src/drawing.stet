@@ -36,6 +36,7 @@ inline fn Target.draw_prepared(
     }
   }
 
+  // No bin has moved, so each sample is still found in the same one.
   prove every number, each in @bins { each.area == (old @bins)[number].area }
   proof each_sample_is_in_its_bin(@width, @height, old @bins)
   traffic
@@ -113,6 +114,7 @@ fn put_back(edit bins: [Bin], take jobs: List<Job>) -> Traffic {
         and identical(bins[(old jobs)[i].number], (old jobs)[i].bin)
     }
 
+    // The bins that have no job are left alone.
     invariant every number, each in bins {
       identical(each, (old bins)[number]) or any other in old jobs { other.number == number }
     }
