@@ -39,6 +39,7 @@ The demo draws a larger scene, prints what each draw cost, and saves picture.bmp
 | `Target(width, height, background)` | Makes a cleared target. Colors are 0xRRGGBBAA. |
 | `draw(triangles)` | Draws them in order, and returns the `Traffic`. The nearer triangle wins a sample, and the earlier one wins a tie. |
 | `draw_shaded(triangles, fragment => color)` | The same, with a color that you choose for each pixel from the fragment's `x`, `y`, `triangle` and `color`. |
+| `draw(triangles, scissor)`, `draw_shaded(triangles, shader, scissor)` | The same, but only inside a `Scissor`. |
 | `clear(background)` | Clears colors and depths. |
 | `resolve()` | Returns the averaged `Picture`, with `pixels` and `at(x, y)`. |
 | `tile_map()` | Returns the `form` and `bytes` of each tile's colors, with `at(column, row)`, `count(form)` and `bytes()`. |
@@ -47,6 +48,20 @@ The demo draws a larger scene, prints what each draw cost, and saves picture.bmp
 | `depths_at(x, y)` | Returns their eight depths, in steps of 2^-24, with `none` for a sample that isn't drawn. |
 
 A vertex's x and y are in pixels from the top left, within ±32,768, and its z runs from 0 (near) to 1 (far). Triangles may hang over the target's border, but clipping to those ranges is up to you: any other vertex fails the whole draw with `BadVertex`. The 16.8 fixed-point positions, the sample pattern and the top-left rule are Direct3D's.
+
+## Scissors
+
+To draw into just a part of the target, or to see what one region of a scene costs, give the draw a `Scissor(left, top, right, bottom)`:
+
+```stet
+left_half = target.draw(triangles, scissor: Scissor(0, 0, 24, 24))
+```
+
+It holds the whole pixels with left ≤ x < right and top ≤ y < bottom, and lasts for that draw alone. No sample beyond it is covered, tested or shaded, and a tile beyond it costs nothing, in the uncompressed figures too. Nothing is shifted: vertices and a fragment's `x` and `y` are still measured from the target's top left, and triangles keep their numbers.
+
+A scissor may hang over the target by any amount, or miss it. One with right ≤ left or bottom ≤ top holds no pixels. None of those is an error, but a vertex that's out of range still fails the whole draw, wherever the scissor is.
+
+A tile that the scissor cuts through has to keep its other pixels. So if the draw wins a sample there, the tile's colors are read first, even if it wins all that it can reach. Sides that are multiples of 4 cut no tile.
 
 ## Tile forms
 
@@ -74,7 +89,7 @@ When a draw that won a sample in a tile ends, the depths take the first form tha
 
 A draw works as a binning GPU does: it loads a whole tile at most once, and stores it at most once. To see the cost with no such cache, draw one triangle at a time. `Traffic` has four parts, each with `read` and `written`. `add` sums the draws of a frame, and `total()` is what really moved, which is the first two.
 
-- `color`: a tile in which the draw wins a sample is written in its new form. It's first read in its old form, unless the draw won every sample.
+- `color`: a tile in which the draw wins a sample is written in its new form. It's first read in its old form, unless the draw won every sample that the tile has in the target.
 - `depth`: a tile's depths are read in their old form if the draw covers a sample, and written in their new form if it wins one.
 - `uncompressed_color` and `uncompressed_depth`: what those would be if every tile that's been drawn on took 512 bytes for each.
 
@@ -85,6 +100,7 @@ The few bits that name a tile's form are taken to be on chip, so they aren't cou
 Proved, for every target and every call that returns:
 - **Compression loses nothing.** A new or cleared target holds only its background, and a clear keeps its size. After a draw, each sample has the color and depth that it would have if every sample were stored separately. That covers sorting into bins, the vector rasterizer, the depth test, laying new samples over old ones, and packing and unpacking both colors and depths. `samples_at` and `depths_at` return those values.
 - **A sample shows the nearest triangle that covers it,** by the rounded depths. The earlier one wins a tie, and a sample that's covered is never skipped.
+- **A scissor keeps a draw inside it.** Inside it, each sample gets the color and depth that it would with no scissor. Beyond it, each keeps what it had, and the shader is never asked about a pixel.
 - **Each pixel of a resolve is the average of that pixel's eight samples,** with each channel rounded to the nearest value.
 - **Every tile's colors are always in the smallest form that holds them.** `tile_map` gives that form, and its bytes are those in the table above. Pixels past the target's border count as copies of the tile's first sample.
 - **A tile's depths are stored in the first form that holds them,** at the table's price, given which triangle won each sample. They're expanded just if its samples inside the target lie on more than seven planes, or if one of those still has its depth from an expanded tile. Planes are compared exactly.
@@ -96,16 +112,17 @@ Proved, for every target and every call that returns:
 Where those proofs stop:
 - They're about corners once they're snapped, and they take the eight sample positions from the code.
 - `draw_shaded` is proved with a shader that looks each fragment up in an arbitrary table (proved.stet), which stands for any shader that doesn't panic.
+- The claim about which pixels are shaded is on `ask` in src/bin.stet, which is the one place that calls a shader.
 - They assume that Stet's parallel loops give a plain loop's result.
 
 Only tested:
-- The byte counts of a whole draw: that it opens each tile that it covers once and no others, and adds up their traffic.
+- The byte counts of a whole draw: that it opens each tile that it covers once and no others, and adds up their traffic. So it's only tested that a tile beyond a scissor costs nothing.
 - The depth forms after a whole draw, as `depth_map` shows them. Loading a tile, giving a triangle its samples and storing the tile are each proved to follow the rules for planes, but no claim joins those steps.
 - Snapping, the sample positions, and that it's the top-left rule which decides a sample on an edge.
 - `BadVertex`'s fields and message, `Traffic`'s sums, and the two maps' methods and text.
-- That a thin triangle takes memory for its length, and not for its bounding box, and that compressed depths take less than a depth for each sample would.
+- That a thin triangle takes memory for its length, and not for its bounding box, that a draw takes none for the squares beyond its scissor, and that compressed depths take less than a depth for each sample would.
 
-The main test compares colors, depths, pictures, both kinds of form and byte counts with those of a plain target that stores every sample (tests/plain.tests), after each flat or shaded draw of random scenes. On real threads, test/full_size.stet checks that a full-HD mesh has no cracks or overlaps, and is the same when it's shaded, or drawn a triangle at a time.
+The main test compares colors, depths, pictures, both kinds of form and byte counts with those of a plain target that stores every sample (tests/plain.tests), after each flat or shaded draw of random scenes, with scissors and without. On real threads, test/full_size.stet checks that a full-HD mesh has no cracks or overlaps, and is the same when it's shaded, drawn a triangle at a time, or drawn through four scissors.
 
 Making a target of an allowed size, `clear`, `tile_map` and `depth_map` are proved never to panic, unless memory runs out. That isn't proved of a draw, a resolve or `depths_at`, whose indexes and overflow are checked at run time. Asking for a pixel outside the target panics, and so does a side that isn't from 1 to 32,768.
 
