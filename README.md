@@ -103,21 +103,23 @@ Proved, for every target and every call that returns:
 - **A scissor keeps a draw inside it.** Inside it, each sample gets the color and depth that it would with no scissor. Beyond it, each keeps what it had, and the shader is never asked about a pixel.
 - **Each pixel of a resolve is the average of that pixel's eight samples,** with each channel rounded to the nearest value.
 - **Every tile's colors are always in the smallest form that holds them.** `tile_map` gives that form, and its bytes are those in the table above. Pixels past the target's border count as copies of the tile's first sample.
-- **A tile's depths are stored in the first form that holds them,** at the table's price, given which triangle won each sample. They're expanded just if its samples inside the target lie on more than seven planes, or if one of those still has its depth from an expanded tile. Planes are compared exactly.
-- **Two triangles on opposite sides of a shared edge never claim the same sample,** however their corners are ordered. One of them claims each sample that's strictly inside their other four edges, so there's no crack. A triangle claims all that's strictly inside it, and nothing that's strictly outside.
-- **A depth is the exact value, rounded down** to a multiple of 2^-24, and it's never outside the range of its corners' depths. Coplanar triangles always tie. Two that fold over a shared edge tie on that edge, so the later one never takes a sample there from the earlier.
-- **A tile's load and store are priced by the rules above,** given which of its samples the draw won. A tile's colors and depths don't change unless it's counted as stored.
+- **Two triangles on opposite sides of a shared edge never claim the same sample, and leave no crack between the edge's ends,** however their corners are ordered. A triangle claims all that's strictly inside it, and nothing that's strictly outside.
+- **A depth is the exact value, rounded down** to a multiple of 2^-24, and it's never outside the range of its corners' depths. Triangles tie if their snapped corners lie in one plane. Two that fold over a shared edge tie on that edge, so the later one never takes a sample there from the earlier.
 - **A draw is refused only if a vertex is out of range,** and always then. A refused draw leaves the target as it was.
 
+Proved of the step that stores one tile, but only tested of a whole draw:
+- **A tile's depths take the first form that holds them,** at the table's price. They're expanded only if the tile shows more than seven planes, or was expanded already and the draw didn't win all of its samples.
+- **A tile's bytes are counted by the rules above,** and it doesn't change unless it's counted as written.
+
 Where those proofs stop:
-- They're about corners once they're snapped, and they take the eight sample positions from the code.
-- `draw_shaded` is proved with a shader that looks each fragment up in an arbitrary table (proved.stet), which stands for any shader that doesn't panic.
-- The claim about which pixels are shaded is on `ask` in src/bin.stet, which is the one place that calls a shader.
+- They're about corners once they're snapped: x and y to a 256th of a pixel, and z to 2^-24. Snapping can move the triangles of one sloping surface onto slightly different planes. Then they may not tie, and their depths take more bytes.
+- They cover any shader that doesn't panic. A table of colors stands in for it, in proved.stet.
+- That a shader isn't asked about a pixel beyond the scissor is proved of `ask` in src/bin.stet. No other code calls a shader, but that isn't proved.
 - They assume that Stet's parallel loops give a plain loop's result.
 
 Only tested:
-- The byte counts of a whole draw: that it opens each tile that it covers once and no others, and adds up their traffic. So it's only tested that a tile beyond a scissor costs nothing.
-- The depth forms after a whole draw, as `depth_map` shows them. Loading a tile, giving a triangle its samples and storing the tile are each proved to follow the rules for planes, but no claim joins those steps.
+- The bytes that a whole draw reports, including that a tile beyond a scissor costs nothing, and the forms that `depth_map` shows after it.
+- That a sample which is exactly on a corner, where several triangles of a mesh meet, goes to just one of them.
 - Snapping, the sample positions, and that it's the top-left rule which decides a sample on an edge.
 - `BadVertex`'s fields and message, `Traffic`'s sums, and the two maps' methods and text.
 - That a thin triangle takes memory for its length, and not for its bounding box, that a draw takes none for the squares beyond its scissor, and that compressed depths take less than a depth for each sample would.
