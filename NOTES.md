@@ -1,8 +1,5 @@
 # Notes
 
-## Open questions
-- **Is it right that a tile which a scissor cuts through has its colors read?** The scissor's ticket says that they aren't, if the draw wins all the samples there that it can reach. But a tile is stored whole, so the pixels beyond the scissor would be lost without that read, which breaks rule 1, and leaving it out of the count would break rule 5. So it's read and counted, in the uncompressed figure too. On 4 by 4 in one color, a nearer quad with the scissor (0, 0, 2, 4) reads 4 bytes of color, where the ticket's words give 0. None of the ticket's cases is affected.
-
 ## Rules that must always hold
 1. My picture is exactly the one I'd get with every sample stored separately. So are each sample's depth and color, whatever forms its tile has been through.
 2. A tile expands only when its current form can't hold its contents. Its depths become expanded only when a draw leaves more than seven planes in it.
@@ -33,3 +30,4 @@
 - Winning a sample counts as a write even if its color stays the same.
 - Where a tile overhangs the target, the pixels outside never affect its forms. Where its colors are indexed, each costs one color.
 - Pixels beyond a scissor are still part of their tile, unlike those past the target's border. They count toward its forms, and a draw that can't reach them hasn't won all of the tile's samples.
+- A tile that a scissor cuts through has its colors read and counted if the draw wins a sample there, in the uncompressed figure too.

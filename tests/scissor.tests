@@ -108,19 +108,18 @@ test "a shader sees the target's own coordinates, and only those in the scissor"
   expect (traffic.color.written, traffic.depth.written) == (96, 36)
 }
 
-// This is NOTES.md's open question.
 test "a tile that the scissor cuts through is read, and keeps its other pixels" {
-  var target = Target(4, 4, black)
-  _ = target.draw(backdrop(0.5, red))
-  expect target.draw(backdrop(0.25, blue), Scissor(0, 0, 2, 4)) == Traffic {
+  var target = Target(4, 4, 0)
+  _ = target.draw(backdrop(0.8, 1))
+  expect target.draw(backdrop(0.3, 2), Scissor(0, 0, 2, 4)) == Traffic {
     color: moved(4, 96),
     depth: moved(36, 120),
     uncompressed_color: moved(512, 512),
     uncompressed_depth: moved(512, 512),
   }
 
-  expect target.resolve().pixels[..4] == [blue, blue, red, red]
-  expect target.depths_at(2, 0).all(depth => depth == 8_388_608)
+  expect target.resolve().pixels[..4] == [2, 2, 1, 1]
+  expect target.depths_at(2, 0).all(depth => depth == 13_421_773)
 }
 
 test "a scissor along the target's border cuts nothing from a tile that overhangs it" {
