@@ -10,6 +10,7 @@
 7. Between draws, only a tile whose depths are expanded keeps a depth for each sample.
 8. Inside its scissor, a draw gives each sample the color and depth that it would with no scissor. Beyond it, no sample changes.
 9. A shader is never asked about a pixel beyond the scissor.
+10. A triangle takes time for its length and for what it covers in the target and the scissor, and never for the rest of its bounding box.
 
 ## Other rules
 - x and y snap to the nearest 256th of a pixel, and z to the nearest 2^-24. Halves go up.

@@ -178,7 +178,11 @@ inline fn enqueue(edit queues: Queues, width: Side, outline: Outline, bounds: Re
   }
 
   for row in bounds.top / bin_side..bounds.bottom.ceil_div(bin_side) {
-    for column in bounds.left / bin_side..bounds.right.ceil_div(bin_side) {
+    top = row * bin_side
+    touched = outline.trim(bounds.intersection(Rect { ..bounds, top, bottom: top + bin_side }))
+    if touched.is_empty() { continue }
+
+    for column in touched.left / bin_side..touched.right.ceil_div(bin_side) {
       invariant every at: Sample {
         is_done = at.y / bin_side < row or at.y / bin_side == row and at.x / bin_side < column
         if at.x < width {
@@ -190,9 +194,7 @@ inline fn enqueue(edit queues: Queues, width: Side, outline: Outline, bounds: Re
         }
       }
 
-      (left, top) = (column * bin_side, row * bin_side)
-      square = Rect { left, top, right: left + bin_side, bottom: top + bin_side }
-      if not outline.misses(square) { add_to_queue(edit queues, width, left, top, number) }
+      add_to_queue(edit queues, width, column * bin_side, top, number)
     }
   }
 }

@@ -79,18 +79,67 @@ pub spec fn Outline.covers_sample(self, at: Sample) -> Bool {
   @covers(at.x_in_steps(), at.y_in_steps())
 }
 
-// A quick test of whether all of `area` is outside one edge. A long, thin triangle misses most of
-// its bounds.
-pub inline fn Outline.misses(self, area: Rect) -> Bool {
+// Cuts off the columns of pixels at each end of `area` that are wholly outside an edge. A slanted
+// triangle misses most of its bounds, so this takes no longer for cutting more.
+pub inline fn Outline.trim(self, area: Rect) -> Rect {
+  require not area.is_empty()
+  claim result.is_within(area)
   claim every at: Sample {
-    if result and area.has(at.x, at.y) { not @covers_sample(at) }
+    if area.has(at.x, at.y) and @covers_sample(at) { result.has(at.x, at.y) }
   }
 
-  @edges.any(edge => {
-    x = if edge.per_x > 0 { area.right } else { area.left }
-    y = if edge.per_y > 0 { area.bottom } else { area.top }
-    edge.at(x * steps_per_pixel, y * steps_per_pixel) < 0
-  })
+  // No column is left that could have been cut.
+  claim every x in result.left..result.right {
+    every edge in @edges { edge.reaches_column(x, area) }
+  }
+
+  @edges[2].trim(@edges[1].trim(@edges[0].trim(area)))
+}
+
+// Whether the edge includes a corner of the area's column of pixels at x.
+spec fn Edge.reaches_column(self, x: Int, area: Rect) -> Bool {
+  (left, right) = (x * steps_per_pixel, (x + 1) * steps_per_pixel)
+  (top, bottom) = (area.top * steps_per_pixel, area.bottom * steps_per_pixel)
+  @includes(left, top)
+    or @includes(right, top)
+    or @includes(left, bottom)
+    or @includes(right, bottom)
+}
+
+inline fn Edge.trim(self, area: Rect) -> Rect {
+  proved require area.top < area.bottom
+  claim result.is_within(area), result.top == area.top, result.bottom == area.bottom
+  claim every x in area.left..area.right {
+    (result.left <= x < result.right) == @reaches_column(x, area)
+  }
+
+  claim every at: Sample {
+    if area.has(at.x, at.y) and @includes(at.x_in_steps(), at.y_in_steps()) {
+      result.has(at.x, at.y)
+    }
+  } by {
+    if area.has(at.x, at.y) { an_edge_reaches_its_samples(self, area, at) }
+  }
+
+  // The edge's value along whichever of the top and the bottom is further inside it.
+  y = if @per_y > 0 { area.bottom } else { area.top }
+  (at_zero, per_column) = (@at(0, y * steps_per_pixel), @per_x * steps_per_pixel)
+
+  // Most triangles are small and have nothing to cut, so they're spared the division.
+  var trimmed = area
+  if per_column > 0 {
+    if at_zero + per_column * (area.left + 1) < 0 {
+      trimmed.left = (-at_zero).ceil_div(per_column) - 1
+    }
+  } else if at_zero + per_column * (area.right - 1) < 0 {
+    trimmed.right = if per_column == 0 {
+      min(area.left, area.right)
+    } else {
+      at_zero.floor_div(-per_column) + 1
+    }
+  }
+
+  trimmed
 }
 
 // Returns the samples that the triangle covers in the tile that starts at this pixel.

@@ -79,6 +79,12 @@ spec fn Outline.has_values(
   }
 }
 
+proof fn an_edge_reaches_its_samples(edge: Edge, area: Rect, at: Sample) {
+  require area.has(at.x, at.y)
+
+  claim if edge.includes(at.x_in_steps(), at.y_in_steps()) { edge.reaches_column(at.x, area) }
+}
+
 proof fn an_edge_includes_no_negative_weight(a: Point, b: Point, x: Int, y: Int) {
   claim if Edge(a, b).includes(x, y) { weight(a, b, x, y) >= 0 }
 }
