@@ -1,5 +1,6 @@
 import multisample { Scissor, Target, Triangle, Vertex }
-import random
+import random { Rng }
+import runtime
 import tasks
 import ./shapes { backdrop, rectangle }
 
@@ -72,4 +73,45 @@ test "a line in any direction takes memory for its length, and not its bounding 
 test "so do a draw's lines while they wait to be drawn" {
   (from, to) = each(((0, 0), (1024, 1000)), ((0, 1024), (1000, 0)))
   draw_copies(Line { from, to }, 600, 1024)
+}
+
+fn memory_left() -> Int { runtime.read(:memory_left) else panic("there's no limit") }
+
+// Draws on a small rectangle, which either its triangles or a scissor mark out. The draw may crowd
+// its tiles into any form. Sets the items of `touched` for the squares of 32 pixels that it's in.
+fn draw_somewhere(edit rng: Rng, edit target: Target, edit touched: [[Bool; 16]; 16]) {
+  (left, top) = (rng.between(0, target.width - 1), rng.between(0, target.height - 1))
+  (right, bottom) = (left + rng.between(1, 24), top + rng.between(1, 24))
+  for row in top / 32..=min(bottom, target.height - 1) / 32 {
+    for column in left / 32..=min(right, target.width - 1) / 32 { touched[row][column] = true }
+  }
+
+  has_scissor = rng.chance(0.5)
+  var triangles = if has_scissor { backdrop(rng.float(), 1) } else { [] }
+  for i in 0..rng.between(1, 8) {
+    from = (F64(left) + F64(i + 1) / 8.0, F64(top) + 0.5)
+    triangles.append(rectangle(from, (F64(right), F64(bottom)), 0.5 / F64(i + 1), u32(i + 2)))
+  }
+
+  _ = target.draw(triangles, if has_scissor { Scissor(left, top, right, bottom) } else { none })
+}
+
+test "a clear keeps memory only for the squares that the last frame touched" (seed: u64) {
+  tasks.isolated(limits: tasks.Limits { memory: 1 << 30 }, () => {
+    var rng = random.new(seed)
+    var target = Target(rng.between(1, 512), rng.between(1, 512), 0)
+    when_new = memory_left()
+    for _ in 0..8 {
+      // A frame with no draws makes two clears in a row.
+      var touched = [[false; 16]; 16]
+      for _ in 0..rng.below(4) { draw_somewhere(edit rng, edit target, edit touched) }
+      target.clear(u32(rng.below(2)))
+
+      squares = touched.sum(row => row.count(is_touched => is_touched))
+      expect when_new - memory_left() <= 7200 * squares
+
+      // Without a later use, the whole target could be freed before it's measured.
+      expect target.samples_at(0, 0) == [target.background; 8]
+    }
+  })
 }
