@@ -11,6 +11,7 @@
 8. Inside its scissor, a draw gives each sample the color and depth that it would with no scissor. Beyond it, no sample changes.
 9. A shader is never asked about a pixel beyond the scissor.
 10. A triangle takes time for its length and for what it covers in the target and the scissor, and never for the rest of its bounding box.
+11. Memory doesn't build up from frame to frame. After a clear, a target holds no more than a new one, except for the squares that the frame just ended touched.
 
 ## Other rules
 - x and y snap to the nearest 256th of a pixel, and z to the nearest 2^-24. Halves go up.

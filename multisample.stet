@@ -108,7 +108,8 @@ pub fn Target.new(width: Side, height: Side, background: Color) -> Target {
   Target { width, height, background, bins }
 }
 
-// Puts every tile in the cleared form, and forgets all depths.
+// Puts every tile in the cleared form, and forgets all depths. It keeps memory only for the parts
+// of the target that were touched since the last clear.
 pub fn Target.clear(edit self, background: Color) {
   claim never panics
   claim @width == old @width, @height == old @height, @is_cleared_to(background)

@@ -30,7 +30,7 @@ pub type Bin {
   // The target's pixels that are in this bin. It's cut short at the target's right and bottom.
   pub readonly area: Rect,
 
-  // This is empty until a draw reaches the bin.
+  // This is empty until a draw reaches the bin, and again after a clear.
   slots: List<Slot> = [],
 }
   claim is_bin_area(@area)
@@ -93,10 +93,11 @@ pub fn Bin.new(area: Rect) -> Bin {
 pub fn Bin.move_out(edit self) -> Bin { replace(edit self, Bin(@area)) }
 
 pub fn Bin.clear(edit self) {
-  // Nothing builds up from one frame to the next.
   claim identical(self, Bin(old @area))
 
-  @slots.clear()
+  // The next frame is likely to draw where this one did, so those bins keep their room. The others
+  // free it, or it would build up from frame to frame.
+  if @slots.is_empty() { @slots = [] } else { @slots.clear() }
 }
 
 // Returns the tile that has this pixel of the target.
