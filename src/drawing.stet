@@ -177,6 +177,12 @@ inline fn enqueue(edit queues: Queues, width: Side, outline: Outline, bounds: Re
     }
   }
 
+  // Most small triangles are wholly in one bin, and sorting them is a good part of their time.
+  if outline.bounds.is_within(bin_area(width, max_coordinate, bounds.left, bounds.top)) {
+    add_to_queue(edit queues, width, bounds.left, bounds.top, number)
+    return
+  }
+
   for row in bounds.top / bin_side..bounds.bottom.ceil_div(bin_side) {
     top = row * bin_side
     touched = outline.trim(bounds.intersection(Rect { ..bounds, top, bottom: top + bin_side }))

@@ -193,7 +193,7 @@ pub data Rect { left: Int, top: Int, right: Int, bottom: Int }
 
 pub spec fn Rect.has(self, x: Int, y: Int) -> Bool { @left <= x < @right and @top <= y < @bottom }
 
-pub spec fn Rect.is_within(self, other: Rect) -> Bool {
+pub inline fn Rect.is_within(self, other: Rect) -> Bool {
   other.left <= @left and other.top <= @top and @right <= other.right and @bottom <= other.bottom
 }
 

@@ -121,25 +121,20 @@ inline fn Edge.trim(self, area: Rect) -> Rect {
     if area.has(at.x, at.y) { an_edge_reaches_its_samples(self, area, at) }
   }
 
-  // The edge's value along whichever of the top and the bottom is further inside it.
+  // This is the innermost corner of the first column to be cut. Most triangles are small and lose
+  // none, so they're spared the division, and a branch that's hard to predict.
+  x = if @per_x > 0 { area.left + 1 } else { area.right - 1 }
   y = if @per_y > 0 { area.bottom } else { area.top }
+  if @at(x * steps_per_pixel, y * steps_per_pixel) >= 0 { return area }
+
   (at_zero, per_column) = (@at(0, y * steps_per_pixel), @per_x * steps_per_pixel)
-
-  // Most triangles are small and have nothing to cut, so they're spared the division.
-  var trimmed = area
   if per_column > 0 {
-    if at_zero + per_column * (area.left + 1) < 0 {
-      trimmed.left = (-at_zero).ceil_div(per_column) - 1
-    }
-  } else if at_zero + per_column * (area.right - 1) < 0 {
-    trimmed.right = if per_column == 0 {
-      min(area.left, area.right)
-    } else {
-      at_zero.floor_div(-per_column) + 1
-    }
+    Rect { ..area, left: (-at_zero).ceil_div(per_column) - 1 }
+  } else if per_column < 0 {
+    Rect { ..area, right: at_zero.floor_div(-per_column) + 1 }
+  } else {
+    Rect { ..area, right: min(area.left, area.right) }
   }
-
-  trimmed
 }
 
 // Returns the samples that the triangle covers in the tile that starts at this pixel.
