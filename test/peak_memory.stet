@@ -1,6 +1,8 @@
-// Checks the most memory that a program really holds.
+// Checks the most memory that a program really holds, and README.md's figures for it. A process's
+// peak never falls, so this runs itself again for each case.
 
-import multisample { Scissor, Target, Transfer, Triangle, Vertex }
+import exec
+import multisample { Scissor, Target, Traffic, Transfer, Triangle, Vertex }
 import unix { Process }
 
 data Failed { rule: Text }
@@ -36,4 +38,165 @@ fn check_moving_scissor() {
   check(peak() < 100_000_000, "256 frames took {peak()} bytes")
 }
 
-fn main() { check_moving_scissor() }
+data Draw { triangles: List<Triangle>, scissor: Scissor? = none, is_shaded: Bool = false }
+
+// The target is cleared before each frame.
+data Scene { width: Int, height: Int, frames: List<List<Draw>> }
+
+fn Draw.run(self, edit target: Target) -> Traffic {
+  if @is_shaded {
+    target.draw_shaded(@triangles, at => at.color + u32(at.x), @scissor)
+  } else {
+    target.draw(@triangles, @scissor)
+  }
+}
+
+// Visits each square of 32 pixels that a triangle touches, within the target and the scissor.
+fn Draw.each_square(self, target: Target, visit: fn(Int, Int)) {
+  reach = @scissor else Scissor(0, 0, target.width, target.height)
+  for triangle in @triangles {
+    [a, b, c] = triangle.corners
+    columns = squares_between([a.x, b.x, c.x], reach.left, reach.right)
+    rows = squares_between([a.y, b.y, c.y], reach.top, reach.bottom)
+    for row in rows.0..rows.1 {
+      for column in columns.0..columns.1 {
+        is_apart = [(a, b, c), (b, c, a), (c, a, b)].any(((from, to, third)) => {
+          inward = side_of(from, to, third.x, third.y)
+          [(0, 0), (0, 1), (1, 0), (1, 1)].all(((across, down)) => {
+            inward * side_of(from, to, F64(32 * (column + across)), F64(32 * (row + down))) < 0.0
+          })
+        })
+
+        if not is_apart { visit(column, row) }
+      }
+    }
+  }
+}
+
+// The range of squares, one way, that the positions span between `start` and `end`.
+fn squares_between(positions: [F64; 3], start: Int, end: Int) -> (Int, Int) {
+  [a, b, c] = positions
+  low = min(a, min(b, c)).floor().to_int_clamped(start, end)
+  high = max(a, max(b, c)).ceil().to_int_clamped(start, end)
+  if low < high { (low / 32, high.ceil_div(32)) } else { (0, 0) }
+}
+
+fn side_of(from: Vertex, to: Vertex, x: F64, y: F64) -> F64 {
+  (to.x - from.x) * (y - from.y) - (to.y - from.y) * (x - from.x)
+}
+
+// Works out the peak as README.md says to.
+fn Scene.figure(self) -> Int {
+  var target = Target(@width, @height, 0), most = 0
+  for frame in @frames {
+    target.clear(0)
+    var touched = Set<(Int, Int)>()
+    for draw in frame {
+      var touches = 0
+      draw.each_square(target, (column, row) => {
+        touched.add((column, row))
+        touches += 1
+      })
+
+      _ = draw.run(edit target)
+      depths = target.depth_map()
+      for_tiles = 430 * depths.count(:indexed) + 512 * depths.count(:expanded)
+      most = max(most, 7168 * touched.size + for_tiles + 16 * touches)
+    }
+  }
+
+  most
+}
+
+data Measured { traffic: Traffic, peak: Int, figure: Int }
+
+// The peak leaves out the scene's own lists, and is read before any map is made.
+fn Scene.measure(self) -> Measured {
+  var target = Target(@width, @height, 0), traffic = Traffic {}, in_lists = 0
+  for frame in @frames {
+    target.clear(0)
+    for draw in frame {
+      traffic.add(draw.run(edit target))
+      in_lists += 80 * draw.triangles.size
+    }
+  }
+
+  real = peak() - in_lists
+  target = Target(1, 1, 0)
+  Measured { traffic, peak: real, figure: @figure() }
+}
+
+fn Measured.check_figure(self) {
+  check(@peak <= @figure, "the peak was {@peak} bytes, where README.md allows {@figure}")
+}
+
+// Draws once on a new target, and checks that the figure is close as well as safe.
+fn check_one_draw(width: Int, height: Int, take draw: Draw) -> Traffic {
+  measured = Scene { width, height, frames: [[draw]] }.measure()
+  measured.check_figure()
+  check(measured.figure < 2 * measured.peak, "{measured.figure} is twice {measured.peak} or more")
+  measured.traffic
+}
+
+fn fill(z: F64) -> Triangle {
+  Triangle {
+    corners: [Vertex(0.0, 0.0, z), Vertex(8192.0, 0.0, z), Vertex(0.0, 8192.0, z)],
+    color: 5,
+  }
+}
+
+// Half of the strip that's this many eighths of the way down a row of pixels. Each eighth has a
+// color and a depth of its own.
+fn strip(row: Int, eighth: Int, half: Int) -> Triangle {
+  top = F64(row) + F64(eighth) / 8.0
+  rectangle((0.0, top), (4096.0, top + 0.125), F64(eighth + 1) / 10.0, u32(eighth + 10))[half]
+}
+
+fn check_crowded_tiles() {
+  triangles = List.filled_by(1 + 4096 * 8, i => {
+    if i == 0 { fill(0.9) } else { strip((i - 1) / 8, (i - 1) / 2 % 4, i % 2) }
+  })
+
+  traffic = check_one_draw(4096, 4096, Draw { triangles })
+  check(traffic.color.written == 536_870_912, "five colors expand every tile")
+  check(traffic.depth.written == 239_075_328, "every tile has five planes")
+}
+
+fn check_shaded_fill() {
+  _ = check_one_draw(4096, 4096, Draw { triangles: [fill(0.5)], is_shaded: true })
+}
+
+fn check_triangles_that_miss() {
+  corners = [Vertex(-10.0, -10.0, 0.5), Vertex(-5.0, -10.0, 0.5), Vertex(-10.0, -5.0, 0.5)]
+  triangles = List.filled(5_000_000, Triangle { corners, color: 5 })
+  check(check_one_draw(1920, 1080, Draw { triangles }) == Traffic {}, "they move nothing")
+}
+
+const case_count = 4
+
+fn run_case(number: Int) {
+  match number {
+    0 => check_moving_scissor()
+    1 => check_crowded_tiles()
+    2 => check_shaded_fill()
+    else => check_triangles_that_miss()
+  }
+}
+
+fn main() {
+  if Env.args() is [given] {
+    run_case(given.to_int() else panic("a case is a number"))
+    return
+  }
+
+  :ok(program) = Process.program_path() else panic("can't find this program")
+  var failures = 0
+  for number in 0..case_count {
+    _ = exec.output(exec.any_program(program, ["{number}"])) catch _ {
+      failures += 1
+      continue
+    }
+  }
+
+  check(failures == 0, "{failures} of {case_count} cases failed")
+}
