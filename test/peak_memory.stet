@@ -3,6 +3,7 @@
 
 import exec
 import multisample { Scissor, Target, Traffic, Transfer, Triangle, Vertex }
+import random { Rng }
 import unix { Process }
 
 data Failed { rule: Text }
@@ -166,20 +167,101 @@ fn check_shaded_fill() {
   _ = check_one_draw(4096, 4096, Draw { triangles: [fill(0.5)], is_shaded: true })
 }
 
-fn check_triangles_that_miss() {
+fn misses(count: Int) -> Draw {
   corners = [Vertex(-10.0, -10.0, 0.5), Vertex(-5.0, -10.0, 0.5), Vertex(-10.0, -5.0, 0.5)]
-  triangles = List.filled(5_000_000, Triangle { corners, color: 5 })
-  check(check_one_draw(1920, 1080, Draw { triangles }) == Traffic {}, "they move nothing")
+  Draw { triangles: List.filled(count, Triangle { corners, color: 5 }) }
 }
 
-const case_count = 4
+fn check_triangles_that_miss() {
+  check(check_one_draw(1920, 1080, misses(5_000_000)) == Traffic {}, "they move nothing")
+}
+
+// What one draw frees is always too small for the next.
+fn check_growing_draws() {
+  draws = List.filled_by(200, i => misses(100 + 300 * i))
+  Scene { width: 64, height: 64, frames: [draws] }.measure().check_figure()
+}
+
+// The corners are within `reach` of a point that may be a little way off the target.
+fn any_triangle(edit rng: Rng, side: Int, reach: F64, is_thin: Bool) -> Triangle {
+  (x, y) = (F64(rng.between(-100, side + 100)), F64(rng.between(-100, side + 100)))
+  var corners = [Vertex(0.0, 0.0, 0.0); 3]
+  for edit corner in corners {
+    corner.x = x + reach * (2.0 * rng.float() - 1.0)
+    corner.y = y + reach * (2.0 * rng.float() - 1.0)
+    corner.z = rng.float()
+  }
+
+  if is_thin {
+    corners[2] = Vertex(corners[1].x + 0.25, corners[1].y + 0.125, rng.float())
+  }
+
+  Triangle { corners, color: u32(rng.below(1 << 24)) }
+}
+
+// Specks, small, medium or huge triangles, or long lines.
+fn any_draw(edit rng: Rng, side: Int) -> Draw {
+  (most, reach, is_thin) = [
+    (1_000_000, 1.0, false),
+    (300_000, 8.0, false),
+    (20_000, 60.0, false),
+    (20, 4000.0, false),
+    (10_000, 2000.0, true),
+  ][rng.below(5)]
+
+  count = rng.between(1, most)
+  (left, top) = (rng.below(side / 2), rng.below(side / 2))
+  Draw {
+    triangles: List.filled_by(count, _ => any_triangle(edit rng, side, reach, is_thin)),
+    scissor: if rng.chance(0.25) {
+      Scissor(left, top, left + side / 2, top + side / 2)
+    } else {
+      none
+    },
+    is_shaded: rng.chance(0.5),
+  }
+}
+
+fn check_random_scene(seed: Int) {
+  var rng = random.new(u64(seed))
+  side = rng.between(500, 2500)
+  most = if seed % 2 == 0 { 1 } else { 3 }
+  frames = List.filled_by(rng.between(1, most), _ => {
+    List.filled_by(rng.between(1, most), _ => any_draw(edit rng, side))
+  })
+
+  Scene { width: side, height: side, frames }.measure().check_figure()
+}
+
+// Each draw crowds all but a scattering of the tiles further. Those few keep the memory around
+// them from being put to any other use.
+fn check_growing_tiles() {
+  draws = List.filled_by(7, eighth => {
+    // A strip is cut into 16 lengths, and each leaves out one tile more than it did last time.
+    triangles = List.filled_by(2048 * 16 * 2, i => {
+      (left, top) = (F64(i / 2 % 16 * 128), F64(i / 32) + F64(eighth) / 8.0)
+      from = (left + F64(4 * eighth), top)
+      to = (left + 128.0, top + 0.125)
+      rectangle(from, to, F64(eighth + 1) / 10.0, u32(eighth + 10))[i % 2]
+    })
+
+    Draw { triangles }
+  })
+
+  Scene { width: 2048, height: 2048, frames: [draws] }.measure().check_figure()
+}
+
+const case_count = 14
 
 fn run_case(number: Int) {
   match number {
     0 => check_moving_scissor()
     1 => check_crowded_tiles()
     2 => check_shaded_fill()
-    else => check_triangles_that_miss()
+    3 => check_triangles_that_miss()
+    4 => check_growing_draws()
+    5 => check_growing_tiles()
+    else => check_random_scene(number)
   }
 }
 
