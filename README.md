@@ -128,7 +128,7 @@ The main test compares colors, depths, pictures, both kinds of form and byte cou
 
 Making a target of an allowed size, `clear`, `tile_map` and `depth_map` are proved never to panic, unless memory runs out. That isn't proved of a draw, a resolve or `depths_at`, whose indexes and overflow are checked at run time. Asking for a pixel outside the target panics, and so does a side that isn't from 1 to 32,768.
 
-## Speed and memory
+## Speed
 
 bench/main.stet times frames of 1920 by 1080. These are the best of five runs on four cores with AVX2, beside those of the last version that kept every depth, on the same machine:
 
@@ -141,7 +141,37 @@ bench/main.stet times frames of 1920 by 1080. These are the best of five runs on
 
 Each draw unpacks the depths of every tile that it covers, so it pays to batch. With one large triangle or 1,000 medium ones to a draw, those frames take about twice as long as they did with uncompressed depths.
 
-A side can be up to 32,768 pixels. Each square of 32 by 32 pixels that a triangle has touched takes under 7 KB, and untouched squares take almost none. That's about 7 bytes a pixel, and includes every tile's single color and single plane. Indexed depths take about 170 to 430 bytes more for a tile, and expanded ones 512. While a draw runs, each triangle also takes 8 to 16 bytes for each square that it touches.
+## Memory
+
+A side can be up to 32,768 pixels. A target is divided into squares of 32 by 32 pixels, and a frame is the draws between two clears. To get a figure that a program's peak doesn't exceed, add up these rows:
+
+| For | Bytes |
+|-|-|
+| The program itself | 4,000,000, and 2,000,000 for each core |
+| Each square of the target | 64 |
+| Each square that a triangle has touched, in this frame or the one before | 7,500 |
+| Each tile whose colors are `indexed` | its `bytes` in `tile_map()` |
+| Each tile whose colors are `expanded` | 560 |
+| Each tile whose depths are `indexed` | 450 |
+| Each tile whose depths are `expanded` | 560 |
+| Each triangle in a draw, even one that misses the target | 210 |
+| Each square that each of a draw's triangles touches | 32 |
+| Freed memory that's kept for reuse, if there's more than one draw | 50,000,000 |
+
+- Only squares in the target and the scissor are touched. A triangle can touch one without covering a sample, which the maps don't show, so if in doubt, count every square as touched in the frame. One triangle touches at most area / 1,024 + (width + height) / 16 + 4 squares, and none outside its bounding box.
+- The room that a tile leaves may only suit another of the same size. So in a frame of several draws, count a tile again after each draw that changes its `bytes`.
+- Over several draws or frames, take each row at its largest.
+- What you hold yourself is extra: 80 bytes for a `Triangle`, 4 for each pixel of a `Picture`, and about 9 for each tile of a map.
+
+| One draw | Figure | Measured |
+|-|-|-|
+| A shaded fill of 4,096 by 4,096, with every tile's colors indexed at 96 bytes | 237 MB | 186 MB |
+| The same target, with five colors in every pixel and five planes in every tile | 1,337 MB | 1,162 MB |
+| 5,000,000 triangles that miss a full-HD target | 1,062 MB | 1,002 MB |
+
+Those are on four cores. The figures are for an optimized native build on Linux.
+
+A clear keeps the 7,500 bytes of each square that the frame just ended touched, ready for the next frame. It frees the other squares, and all that indexed and expanded tiles took. So after two clears in a row, a target holds no more than a new one.
 
 | One plane filling | Time | Memory |
 |-|-|-|

@@ -86,12 +86,13 @@ fn side_of(from: Vertex, to: Vertex, x: F64, y: F64) -> F64 {
   (to.x - from.x) * (y - from.y) - (to.y - from.y) * (x - from.x)
 }
 
-// Works out the peak as README.md says to.
+// README.md's table, in which each row counts at its largest.
 fn Scene.figure(self) -> Int {
-  var target = Target(@width, @height, 0), most = 0
+  var target = Target(@width, @height, 0), last_touched = Set<(Int, Int)>()
+  var most_squares = 0, most_for_tiles = 0, most_triangles = 0, most_touches = 0
   for frame in @frames {
     target.clear(0)
-    var touched = Set<(Int, Int)>()
+    var touched = Set<(Int, Int)>(), for_tiles = 0
     for draw in frame {
       var touches = 0
       draw.each_square(target, (column, row) => {
@@ -99,14 +100,52 @@ fn Scene.figure(self) -> Int {
         touches += 1
       })
 
-      _ = draw.run(edit target)
-      depths = target.depth_map()
-      for_tiles = 430 * depths.count(:indexed) + 512 * depths.count(:expanded)
-      most = max(most, 7168 * touched.size + for_tiles + 16 * touches)
+      for_tiles += draw.room_for_changed_tiles(edit target)
+      most_triangles = max(most_triangles, draw.triangles.size)
+      most_touches = max(most_touches, touches)
+    }
+
+    most_squares = max(most_squares, touched.union(last_touched).size)
+    most_for_tiles = max(most_for_tiles, for_tiles)
+    last_touched = touched
+  }
+
+  draws = @frames.sum(frame => frame.size)
+  4_000_000
+    + 2_000_000 * Process.cpu_count()
+    + 64 * @width.ceil_div(32) * @height.ceil_div(32)
+    + 7500 * most_squares
+    + most_for_tiles
+    + 210 * most_triangles
+    + 32 * most_touches
+    + if draws > 1 { 50_000_000 } else { 0 }
+}
+
+// Runs the draw, and adds up the figures of the tiles whose size it changes.
+fn Draw.room_for_changed_tiles(self, edit target: Target) -> Int {
+  (old_colors, old_depths) = (target.tile_map(), target.depth_map())
+  _ = @run(edit target)
+
+  var room = 0
+  for i, tile in target.tile_map().tiles {
+    if tile == old_colors.tiles[i] { continue }
+    room += match tile.form {
+      :cleared | :single_color => 0
+      :indexed => tile.bytes
+      :expanded => 560
     }
   }
 
-  most
+  for i, tile in target.depth_map().tiles {
+    if tile == old_depths.tiles[i] { continue }
+    room += match tile.form {
+      :cleared | :single_plane => 0
+      :indexed => 450
+      :expanded => 560
+    }
+  }
+
+  room
 }
 
 data Measured { traffic: Traffic, peak: Int, figure: Int }
