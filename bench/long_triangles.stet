@@ -1,5 +1,5 @@
-// Times long triangles on the largest target. It goes by CPU time, since other scripts run beside
-// this one.
+// Times long triangles on the largest target. It goes by CPU time, since other scripts may run
+// beside this one.
 
 import arrays
 import multisample { Scissor, Target, Traffic, Transfer, Triangle, Vertex }
