@@ -40,7 +40,7 @@ The demo draws a larger scene, prints what each draw cost, and saves picture.bmp
 | `draw(triangles)` | Draws them in order, and returns the `Traffic`. The nearer triangle wins a sample, and the earlier one wins a tie. |
 | `draw_shaded(triangles, fragment => color)` | The same, with a color that you choose for each pixel from the fragment's `x`, `y`, `triangle` and `color`. |
 | `draw(triangles, scissor)`, `draw_shaded(triangles, shader, scissor)` | The same, but only inside a `Scissor`. |
-| `clear(background)` | Clears colors and depths. |
+| `clear(background)` | Clears colors and depths, and frees the memory that the last frame didn't use. |
 | `resolve()` | Returns the averaged `Picture`, with `pixels` and `at(x, y)`. |
 | `tile_map()` | Returns the `form` and `bytes` of each tile's colors, with `at(column, row)`, `count(form)` and `bytes()`. |
 | `depth_map()` | The same for each tile's depths, as a `DepthMap` of `DepthInfo`, whose form is a `DepthForm`. |
@@ -122,9 +122,10 @@ Only tested:
 - That a sample which is exactly on a corner, where several triangles of a mesh meet, goes to just one of them.
 - Snapping, the sample positions, and that it's the top-left rule which decides a sample on an edge.
 - `BadVertex`'s fields and message, `Traffic`'s sums, and the two maps' methods and text.
-- That a thin triangle takes memory for its length, and not for its bounding box, that a draw takes none for the squares beyond its scissor, and that compressed depths take less than a depth for each sample would.
+- That a thin triangle takes time and memory for its length, and not for its bounding box, that a draw takes no memory for the squares beyond its scissor, and that compressed depths take less than a depth for each sample would.
+- What a clear keeps, and the figures for memory below.
 
-The main test compares colors, depths, pictures, both kinds of form and byte counts with those of a plain target that stores every sample (tests/plain.tests), after each flat or shaded draw of random scenes, with scissors and without. On real threads, test/full_size.stet checks that a full-HD mesh has no cracks or overlaps, and is the same when it's shaded, drawn a triangle at a time, or drawn through four scissors.
+The main test compares colors, depths, pictures, both kinds of form and byte counts with those of a plain target that stores every sample (tests/plain.tests), after each flat or shaded draw of random scenes, with scissors and without. On real threads, test/full_size.stet checks that a full-HD mesh has no cracks or overlaps, and is the same when it's shaded, drawn a triangle at a time, or drawn through four scissors. bench/long_triangles.stet times long triangles on the largest target, and bench/peak_memory.stet compares those figures with the real peaks of fixed and random scenes. Scripts in test/ run both.
 
 Making a target of an allowed size, `clear`, `tile_map` and `depth_map` are proved never to panic, unless memory runs out. That isn't proved of a draw, a resolve or `depths_at`, whose indexes and overflow are checked at run time. Asking for a pixel outside the target panics, and so does a side that isn't from 1 to 32,768.
 
@@ -140,6 +141,8 @@ bench/main.stet times frames of 1920 by 1080. These are the best of five runs on
 | 100,000 draws of one small triangle | 300 ms | 242 ms | 9 ms |
 
 Each draw unpacks the depths of every tile that it covers, so it pays to batch. With one large triangle or 1,000 medium ones to a draw, those frames take about twice as long as they did with uncompressed depths.
+
+A triangle takes time for its length, and for the squares of 32 by 32 pixels that it touches in the target and the scissor. The rest of its bounding box costs nothing. On 32,768 by 32,768, 10,000 thin diagonals take about 10 s, as many level lines 2.5 s, and as many huge triangles that miss the target 0.2 s.
 
 ## Memory
 
