@@ -1,7 +1,6 @@
 // Times long triangles on the largest target. It goes by CPU time, since other scripts may run
 // beside this one.
 
-import arrays
 import multisample { Scissor, Target, Traffic, Transfer, Triangle, Vertex }
 import unix { Process }
 
@@ -19,8 +18,8 @@ fn cpu_time() -> Duration {
 }
 
 fn copies(count: Int, corners: [(Int, Int); 3]) -> List<Triangle> {
-  vertices = arrays.map(corners, ((x, y)) => Vertex(F64(x), F64(y), 0.5))
-  List.filled(count, Triangle { corners: vertices, color: 5 })
+  vertices = corners.map(((x, y)) => Vertex(F64(x), F64(y), 0.5))
+  List.filled(count, Triangle { corners: [vertices[0], vertices[1], vertices[2]], color: 5 })
 }
 
 fn diagonals(count: Int, side: Int) -> List<Triangle> {
