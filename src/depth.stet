@@ -347,7 +347,7 @@ pub proof fn coplanar_triangles_tie(
   // The first plane passes through the other's three corners, so their terms are equal fractions.
   a_point_on_the_plane(corners, depths, others[0], other_depths[0])
   a_point_on_the_plane(corners, depths, others[1], other_depths[1])
-  a_point_on_the_plane(corners, depths, others[2], other_depths[2])
+  a_point_on_the_plane(corners, depths, others[2], other_depths[2])  // Two wouldn't fix a plane.
   three_points_fix_a_plane(first, others, other_depths)
   equal_fractions_round_alike(
     first.at_origin, first.denominator, second.at_origin, second.denominator,

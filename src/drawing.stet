@@ -109,6 +109,7 @@ fn put_back(edit bins: [Bin], take jobs: List<Job>) -> Traffic {
 
   var total = Traffic {}
   for position, job in take jobs {
+    // The bins that are back stay there, since no two jobs have the same number.
     invariant every i in 0..position {
       0 <= (old jobs)[i].number < bins.size
         and identical(bins[(old jobs)[i].number], (old jobs)[i].bin)

@@ -122,9 +122,9 @@ proof fn is_between_the_corners(a: Point, b: Point, c: Point, x: Int, y: Int) {
   claim min(a.y, min(b.y, c.y)) <= units_per_step * y <= max(a.y, max(b.y, c.y))
 
   // No weight is negative.
-  an_edge_includes_no_negative_weight(a, b, x, y)
-  an_edge_includes_no_negative_weight(b, c, x, y)
-  an_edge_includes_no_negative_weight(c, a, x, y)
+  an_edge_includes_no_negative_weight(a, b, x, y)  // This is c's.
+  an_edge_includes_no_negative_weight(b, c, x, y)  // This is a's.
+  an_edge_includes_no_negative_weight(c, a, x, y)  // This is b's.
   weights = (weight(b, c, x, y), weight(c, a, x, y), weight(a, b, x, y))
   a_weighted_mean_is_between(
     (a.x, b.x, c.x),
