@@ -3,7 +3,7 @@
 import multisample { Target, Transfer, Triangle, Vertex }
 import sim
 import tasks
-import ./shapes { backdrop, black, blue, exactly, rectangle, red, square }
+import ./shapes { backdrop, black, blue, dot, dots, exactly, rectangle, red }
 
 // The depth bytes that a draw reads and writes, and the map that it leaves.
 fn drawing(edit target: Target, triangles: [Triangle]) -> (Int, Int, Text) {
@@ -14,8 +14,6 @@ fn drawing(edit target: Target, triangles: [Triangle]) -> (Int, Int, Text) {
 fn columns(left: F64, right: F64, z: F64, color: u32 = red) -> List<Triangle> {
   rectangle((left, 0.0), (right, 4.0), z, color)
 }
-
-fn squares(count: Int) -> List<Triangle> { List.filled_by(count, square).flatten() }
 
 fn all_depths(target: Target) -> List<Int?> {
   List
@@ -48,8 +46,8 @@ test "triangles share a plane whatever their colors or draws" {
 
 test "an eighth plane expands a tile, until one draw wins all of its samples" {
   var target = Target(4, 4, black)
-  expect drawing(edit target, squares(7)) == (0, 300, "+")
-  expect drawing(edit target, square(7)) == (300, 512, "#")
+  expect drawing(edit target, dots(7)) == (0, 300, "+")
+  expect drawing(edit target, dot(7)) == (300, 512, "#")
   expect drawing(edit target, columns(0.0, 3.0, 1.0 / 32.0)) == (512, 512, "#")
   expect drawing(edit target, columns(0.0, 4.0, 0.0)) == (512, 36, "o")
 }
@@ -57,21 +55,21 @@ test "an eighth plane expands a tile, until one draw wins all of its samples" {
 test "planes that come and go within a draw don't count" {
   cover = columns(0.0, 3.0, 1.0 / 32.0)
   var together = Target(4, 4, black), apart = Target(4, 4, black)
-  expect drawing(edit together, squares(8) + cover) == (0, 156, "+")
+  expect drawing(edit together, dots(8) + cover) == (0, 156, "+")
 
-  for triangles in [squares(7), square(7), cover] { _ = apart.draw(triangles) }
+  for triangles in [dots(7), dot(7), cover] { _ = apart.draw(triangles) }
   expect all_depths(together) == all_depths(apart)
 }
 
 test "an eighth plane that hides one of the seven doesn't expand the tile" {
   var target = Target(4, 4, black)
-  _ = target.draw(squares(7))
+  _ = target.draw(dots(7))
   expect drawing(edit target, rectangle((0.0, 0.0), (1.0, 1.0), 0.0, red)) == (300, 300, "+")
 }
 
 test "an expanded tile that overhangs the target only needs its samples inside won, in one draw" {
   var target = Target(4, 2, black)
-  expect drawing(edit target, squares(8)) == (0, 512, "#")
+  expect drawing(edit target, dots(8)) == (0, 512, "#")
   expect drawing(edit target, columns(0.0, 2.0, 0.02)) == (512, 512, "#")
   expect drawing(edit target, columns(2.0, 4.0, 0.02)) == (512, 512, "#")
   expect drawing(edit target, columns(0.0, 2.0, 0.01) + columns(2.0, 4.0, 0.0)) == (512, 120, "+")

@@ -1,5 +1,5 @@
 import multisample { DepthForm, DepthInfo, Form, Target, TileInfo, Triangle }
-import ./shapes { backdrop, black, blue, rectangle, red, sliver, square }
+import ./shapes { backdrop, black, blue, dot, rectangle, red, sliver }
 
 fn form_after(edit target: Target, triangles: [Triangle]) -> Form {
   _ = target.draw(triangles)
@@ -59,7 +59,7 @@ test "the map shows where the edges are" {
 test "the depth map shows where planes meet" {
   var target = Target(18, 12, black)
   _ = target.draw(rectangle((0.0, 0.0), (13.5, 8.0), 0.5, red))
-  for number in 0..7 { _ = target.draw(square(number)) }
+  for number in 0..7 { _ = target.draw(dot(number)) }
 
   map = target.depth_map()
   expect "{map}" == "#oo+.\nooo+.\n....."

@@ -1,7 +1,6 @@
-import multisample { BadVertex, Scissor, Target, Traffic, Transfer, Triangle, Vertex }
-import ./shapes { backdrop, black, blue, rectangle, red, square, white }
-
-fn moved(read: Int, written: Int) -> Transfer { Transfer { read, written } }
+import multisample { BadVertex, Scissor, Target, Traffic, Triangle, Vertex }
+import ./results { moved }
+import ./shapes { backdrop, black, blue, dots, rectangle, red, white }
 
 // The map of color forms, and that of depth forms.
 fn maps(target: Target) -> (Text, Text) { ("{target.tile_map()}", "{target.depth_map()}") }
@@ -130,7 +129,7 @@ test "a scissor along the target's border cuts nothing from a tile that overhang
 
 test "expanded depths stay expanded if the scissor keeps a draw from some of them" {
   var target = Target(4, 4, black)
-  _ = target.draw(List.filled_by(8, square).flatten())
+  _ = target.draw(dots(8))
   expect target.draw(backdrop(0.01, red), Scissor(0, 0, 4, 3)).depth == moved(512, 512)
   expect target.draw(backdrop(0.0, red), Scissor(0, 0, 4, 4)).depth == moved(512, 36)
 }

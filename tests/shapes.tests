@@ -26,10 +26,13 @@ pub fn sliver(number: Int) -> List<Triangle> {
 }
 
 // Covers one pixel of the first tile. Each number from 0 to 15 has its own pixel and plane.
-pub fn square(number: Int) -> List<Triangle> {
+pub fn dot(number: Int) -> List<Triangle> {
   (x, y) = (F64(number % 4), F64(number / 4))
   rectangle((x, y), (x + 1.0, y + 1.0), F64(number + 1) / 16.0, white)
 }
+
+// The first `count` dots, which leave that many planes in the first tile.
+pub fn dots(count: Int) -> List<Triangle> { List.filled_by(count, dot).flatten() }
 
 // A vertex that snapping leaves alone. x and y are in 256ths of a pixel, and z is in 2^-24ths.
 pub fn exactly(x: Int, y: Int, z: Int) -> Vertex {

@@ -1,7 +1,6 @@
-import multisample { Target, Traffic, Transfer }
+import multisample { Target, Traffic }
+import ./results { moved }
 import ./shapes { backdrop, black, blue, rectangle, red, sliver }
-
-fn moved(read: Int, written: Int) -> Transfer { Transfer { read, written } }
 
 fn red_tile() -> Target {
   var target = Target(4, 4, black)
