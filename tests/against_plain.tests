@@ -140,7 +140,7 @@ test "crowded tiles" (seed: u64) {
   compare_scene(edit rng, width, height, 120, [0.75, 1.0, 1.5])
 }
 
-test "a target of several bins" (seed: u64) {
+test "a target of several squares" (seed: u64) {
   var rng = random.new(seed)
   (width, height) = (rng.between(32, 70), rng.between(32, 38))
   compare_scene(edit rng, width, height, 4, [3.0, 30.0, 90.0])

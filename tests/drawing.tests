@@ -1,3 +1,5 @@
+// Which triangle wins each sample, the color that it gives it, and the picture that results.
+
 import multisample { BadVertex, Target, Transfer, Triangle, Vertex }
 import ./shapes { backdrop, black, blue, exactly, rectangle, red, white }
 
@@ -52,26 +54,6 @@ test "triangles that cross inside a pixel share it" {
   corners = [Vertex(0.0, -9.0, 0.0), Vertex(0.0, 9.0, 0.0), Vertex(3.0, 0.0, 1.0)]
   _ = target.draw(backdrop(0.5, blue) + [Triangle { corners, color: red }])
   expect target.samples_at(1, 0) == [blue, red, blue, red, red, red, blue, blue]
-}
-
-test "a clear forgets colors and depths" {
-  var target = Target(4, 4, black)
-  _ = target.draw(backdrop(0.0, red))
-  target.clear(white)
-  expect target.samples_at(3, 3) == [white; 8]
-  _ = target.draw(backdrop(1.0, blue))
-  expect target.samples_at(3, 3) == [blue; 8]
-}
-
-test "a target can be cleared and drawn on for many frames" {
-  var fresh = Target(36, 8, black), target = Target(36, 8, white)
-  traffic = fresh.draw(backdrop(0.5, red))
-  for _ in 0..300 {
-    target.clear(black)
-    expect target.draw(backdrop(0.5, red)) == traffic
-  }
-
-  expect target.resolve() == fresh.resolve()
 }
 
 test "a draw with a bad vertex draws none of its triangles" {

@@ -1,9 +1,8 @@
-import multisample { BadVertex, Scissor, Target, Traffic, Triangle, Vertex }
-import ./results { moved }
-import ./shapes { backdrop, black, blue, dots, rectangle, red, white }
+// What a scissor changes about a draw.
 
-// The map of color forms, and that of depth forms.
-fn maps(target: Target) -> (Text, Text) { ("{target.tile_map()}", "{target.depth_map()}") }
+import multisample { BadVertex, Scissor, Target, Traffic, Triangle, Vertex }
+import ./results { maps, moved }
+import ./shapes { backdrop, black, blue, dots, rectangle, red, white }
 
 fn is_untouched(target: Target, x: Int, y: Int) -> Bool {
   target.samples_at(x, y) == [black; 8] and target.depths_at(x, y).all(depth => depth is none)

@@ -1,3 +1,5 @@
+// The bytes of color and of depth that a draw reads and writes.
+
 import multisample { Target, Traffic }
 import ./results { moved }
 import ./shapes { backdrop, black, blue, rectangle, red, sliver }
@@ -30,6 +32,16 @@ test "a hidden draw only reads depths" {
   var target = red_tile()
   expect target.draw(backdrop(0.75, blue))
     == Traffic { depth: moved(36, 0), uncompressed_depth: moved(512, 0) }
+}
+
+test "a rectangle writes its depths, and the same one again only reads them" {
+  triangles = rectangle((0.0, 0.0), (8.0, 4.0), 0.5, red)
+  var target = Target(8, 4, black)
+  first = target.draw(triangles)
+  expect (first.depth, first.uncompressed_depth) == (moved(0, 72), moved(0, 1024))
+
+  again = target.draw(triangles)
+  expect (again.depth, again.uncompressed_depth) == (moved(72, 0), moved(1024, 0))
 }
 
 test "a draw that paints a whole tile doesn't read its colors" {

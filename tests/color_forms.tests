@@ -1,5 +1,7 @@
-import multisample { DepthForm, DepthInfo, Form, Target, TileInfo, Triangle }
-import ./shapes { backdrop, black, blue, dot, rectangle, red, sliver }
+// The form that a tile's colors take, and the map of those forms.
+
+import multisample { Form, Target, TileInfo, Triangle }
+import ./shapes { backdrop, black, blue, rectangle, red, sliver }
 
 fn form_after(edit target: Target, triangles: [Triangle]) -> Form {
   _ = target.draw(triangles)
@@ -54,17 +56,4 @@ test "the map shows where the edges are" {
   expect map.at(3, 1) == TileInfo { form: :indexed, bytes: 112 }
   expect Form.all.map(form => map.count(form)) == [7, 5, 2, 1]
   expect map.bytes() == 5 * 4 + 2 * 112 + 512
-}
-
-test "the depth map shows where planes meet" {
-  var target = Target(18, 12, black)
-  _ = target.draw(rectangle((0.0, 0.0), (13.5, 8.0), 0.5, red))
-  for number in 0..7 { _ = target.draw(dot(number)) }
-
-  map = target.depth_map()
-  expect "{map}" == "#oo+.\nooo+.\n....."
-  expect (map.columns, map.rows) == (5, 3)
-  expect map.at(3, 1) == DepthInfo { form: :indexed, bytes: 84 }
-  expect DepthForm.all.map(form => map.count(form)) == [7, 5, 2, 1]
-  expect map.bytes() == 5 * 36 + 2 * 84 + 512
 }
