@@ -6,6 +6,19 @@ import runtime
 
 const side = 16_384
 
+// These limits are well above what a draw was measured to take, so that only a change in how its
+// time grows will break them. Visiting each square of a bounding box takes millions of steps here.
+
+// A draw that touches no square takes a few hundred steps. This also has to cover the squares that
+// a triangle touches without covering a sample.
+const steps_per_draw = 100_000
+
+// Finding the squares that a triangle touches takes under one step for each pixel of its length.
+const steps_per_pixel_of_length = 5
+
+// Drawing and packing a tile takes 10,000 to 15,000 steps.
+const steps_per_tile = 30_000
+
 data Drawn { traffic: Traffic, steps: Int }
 
 fn steps_so_far() -> Int { runtime.read(:test_steps) else panic("steps aren't counted") }
@@ -58,7 +71,8 @@ test "a triangle takes time for its length and for the tiles that it covers" (se
     triangle = grazing(edit rng, scissor else Scissor(0, 0, side, side))
     drawn = draw(edit target, triangle, scissor, is_shaded: rng.chance(0.5))
     tiles = drawn.traffic.uncompressed_depth.written / 512
-    expect drawn.steps <= 100_000 + 5 * length(triangle) + 30_000 * tiles
+    expect drawn.steps
+      <= steps_per_draw + steps_per_pixel_of_length * length(triangle) + steps_per_tile * tiles
     if tiles > 0 { target.clear(0) }
   }
 }
@@ -86,5 +100,8 @@ test "a line takes no longer whole than it does through scissors that follow it"
   }
 
   expect whole.traffic == traffic
+
+  // Both do the same work but for sorting, so 2% is room enough. Sorting the whole line by its
+  // bounding box would add more than 15%.
   expect whole.steps <= steps + steps / 50
 }
