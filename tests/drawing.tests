@@ -1,7 +1,8 @@
 // Which triangle wins each sample, the color that it gives it, and the picture that results.
 
-import multisample { BadVertex, Target, Transfer, Triangle, Vertex }
-import ./shapes { backdrop, black, blue, exactly, rectangle, red, white }
+import multisample { BadVertex, DepthInfo, Target, TileInfo, Transfer, Triangle, Vertex }
+import ./results { has_only_color, maps }
+import ./shapes { backdrop, black, blue, exactly, fill, level_triangle, rectangle, red, white }
 
 test "an edge splits a pixel's samples" {
   var target = Target(40, 40, black)
@@ -63,12 +64,32 @@ test "a draw with a bad vertex draws none of its triangles" {
   expect target.samples_at(0, 0) == [black; 8]
 }
 
+test "a shaded draw names its first bad vertex, and never calls its shader" {
+  var triangles = List.filled(3, fill(0.5, 1)), target = Target(4, 4, 0)
+  triangles[1].corners[2].z = 0.0 / 0.0
+  triangles[2].corners[0].x = 40_000.0
+  expect target.draw_shaded(triangles, _ => panic("shaded a refused draw")) fails BadVertex {
+    triangle: 1,
+    corner: 2,
+  }
+
+  expect maps(target) == (".", ".")
+}
+
 test "the picture blends an edge with what's behind it" {
   var target = Target(3, 2, black)
   _ = target.draw(rectangle((0.0, 0.0), (1.5, 1.125), 0.5, white))
   picture = target.resolve()
   expect picture.pixels == [white, 0x808080ff, black, 0x202020ff, black, black]
   expect picture.at(0, 1) == 0x202020ff
+}
+
+test "alpha is averaged like the other channels, and doesn't blend a triangle" {
+  var target = Target(1, 1, 0x000000ff)
+  _ = target.draw(rectangle((0.0, 0.0), (0.5, 1.0), 0.5, 0xffffff00))
+  expect target.resolve().at(0, 0) == 0x80808080
+  expect target.tile_map().at(0, 0) == TileInfo { form: :indexed, bytes: 100 }
+  expect target.depth_map().at(0, 0) == DepthInfo { form: :indexed, bytes: 84 }
 }
 
 test "a shader colors the samples that its triangle wins in each pixel" {
@@ -87,4 +108,12 @@ test "a shader colors the samples that its triangle wins in each pixel" {
       expect target.samples_at(x, y) == expected
     }
   }
+}
+
+test "a triangle that draws nothing still counts in a fragment's triangle number" {
+  no_area = level_triangle([(0.0, 0.0), (2.0, 2.0), (4.0, 4.0)], 0.5, 1)
+  outside = level_triangle([(-10.0, -10.0), (-5.0, -10.0), (-10.0, -5.0)], 0.5, 1)
+  var target = Target(4, 4, 0)
+  _ = target.draw_shaded([no_area, outside, fill(0.5, 1)], at => u32(at.triangle))
+  expect has_only_color(target, 2)
 }

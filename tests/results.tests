@@ -1,6 +1,6 @@
 // Short ways to write down what a draw moved, and what it left in a target.
 
-import multisample { Target, Transfer }
+import multisample { Color, Target, Transfer }
 
 pub fn moved(read: Int, written: Int) -> Transfer { Transfer { read, written } }
 
@@ -13,4 +13,8 @@ pub fn all_depths(target: Target) -> List<Int?> {
       target.depths_at(i % target.width, i / target.width).list()
     })
     .flatten()
+}
+
+pub fn has_only_color(target: Target, color: Color) -> Bool {
+  target.resolve().pixels.all(pixel => pixel == color)
 }

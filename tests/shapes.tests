@@ -7,6 +7,11 @@ pub const white: Color = 0xffffffff
 pub const red: Color = 0xff0000ff
 pub const blue: Color = 0x0000ffff
 
+pub fn level_triangle(corners: [(F64, F64); 3], z: F64, color: Color) -> Triangle {
+  [a, b, c] = corners
+  Triangle { corners: [Vertex(a.0, a.1, z), Vertex(b.0, b.1, z), Vertex(c.0, c.1, z)], color }
+}
+
 pub fn rectangle(from: (F64, F64), to: (F64, F64), z: F64, color: Color) -> List<Triangle> {
   (first, last) = (Vertex(from.0, from.1, z), Vertex(to.0, to.1, z))
   [
@@ -18,6 +23,11 @@ pub fn rectangle(from: (F64, F64), to: (F64, F64), z: F64, color: Color) -> List
 // Covers any target.
 pub fn backdrop(z: F64, color: Color) -> List<Triangle> {
   rectangle((-32_768.0, -32_768.0), (32_768.0, 32_768.0), z, color)
+}
+
+// One triangle that covers a target of up to 50 by 50.
+pub fn fill(z: F64, color: Color) -> Triangle {
+  level_triangle([(0.0, 0.0), (100.0, 0.0), (0.0, 100.0)], z, color)
 }
 
 // Covers one sample of the first pixel. Each number from 0 to 7 has its own sample and color.

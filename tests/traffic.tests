@@ -1,8 +1,8 @@
 // The bytes of color and of depth that a draw reads and writes.
 
 import multisample { Target, Traffic }
-import ./results { moved }
-import ./shapes { backdrop, black, blue, rectangle, red, sliver }
+import ./results { all_depths, has_only_color, moved }
+import ./shapes { backdrop, black, blue, fill, rectangle, red, sliver }
 
 fn red_tile() -> Target {
   var target = Target(4, 4, black)
@@ -32,6 +32,26 @@ test "a hidden draw only reads depths" {
   var target = red_tile()
   expect target.draw(backdrop(0.75, blue))
     == Traffic { depth: moved(36, 0), uncompressed_depth: moved(512, 0) }
+}
+
+test "a shaded draw that ties or is hidden only reads depths, and never calls its shader" {
+  var target = Target(4, 4, 0)
+  _ = target.draw([fill(0.25, 1)])
+  traffic = target.draw_shaded([fill(0.25, 2), fill(0.75, 2)], _ => panic("shaded a hidden pixel"))
+  expect (traffic.depth, traffic.total()) == (moved(36, 0), 36)
+  expect has_only_color(target, 1)
+}
+
+test "a draw that's one step nearer is paid for though no color changes, but half a step ties" {
+  step = 1.0 / 16_777_216.0
+  var target = Target(4, 4, 0)
+  _ = target.draw([fill(0.5, 1)])
+  tied = target.draw([fill(0.5 - step / 2.0, 2)])
+  expect (tied.color, tied.depth) == (moved(0, 0), moved(36, 0))
+
+  nearer = target.draw([fill(0.5 - step, 1)])
+  expect (nearer.color, nearer.depth) == (moved(0, 4), moved(36, 36))
+  expect all_depths(target).all(depth => depth == 8_388_607)
 }
 
 test "a rectangle writes its depths, and the same one again only reads them" {
