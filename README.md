@@ -125,7 +125,7 @@ Only tested:
 - That a thin triangle takes time and memory for its length, and not for its bounding box, that a draw takes no memory for the squares beyond its scissor, and that compressed depths take less than a depth for each sample would.
 - What a clear keeps, and the figures for memory below.
 
-The main test compares colors, depths, pictures, both kinds of form and byte counts with those of a plain target that stores every sample (tests/plain.tests), after each flat or shaded draw of random scenes, with scissors and without. On real threads, test/full_size.stet checks that a full-HD mesh has no cracks or overlaps, and is the same when it's shaded, drawn a triangle at a time, or drawn through four scissors. bench/long_triangles.stet times long triangles on the largest target, and bench/peak_memory.stet compares those figures with the real peaks of fixed and random scenes. Scripts in test/ run both.
+The main test compares colors, depths, pictures, both kinds of form and byte counts with those of a plain target that stores every sample (tests/plain.tests), after each flat or shaded draw of random scenes, with scissors and without. On real threads, test/full_size.stet checks that a full-HD mesh has no cracks or overlaps, and is the same when it's shaded, drawn a triangle at a time, or drawn through four scissors. test/long_triangles.sh times long triangles on the largest target, and test/peak_memory.sh compares those figures with the real peaks of fixed and random scenes.
 
 Making a target of an allowed size, `clear`, `tile_map` and `depth_map` are proved never to panic, unless memory runs out. That isn't proved of a draw, a resolve or `depths_at`, whose indexes and overflow are checked at run time. Asking for a pixel outside the target panics, and so does a side that isn't from 1 to 32,768.
 

@@ -3,16 +3,11 @@
 import multisample { Form, Scissor, Target, Triangle, Vertex }
 import random
 import tasks
+import /tests/checking { check }
 
 const width = 1920
 const height = 1080
 const cell = 6
-
-data Failed { rule: Text }
-
-fn check(holds: Bool, rule: Str) {
-  if not holds { fail Failed { rule } }
-}
 
 // A sloping mesh that covers the screen, with a different color for each triangle, and none of
 // them 0. Its corners are on the sample grid, so thousands of samples lie exactly on an edge.

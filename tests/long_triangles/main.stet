@@ -3,14 +3,9 @@
 
 import multisample { Scissor, Target, Traffic, Transfer, Triangle, Vertex }
 import unix { Process }
+import /tests/checking { check }
 
 const largest = 32_768
-
-data Failed { rule: Text }
-
-fn check(holds: Bool, rule: Str) {
-  if not holds { fail Failed { rule } }
-}
 
 fn cpu_time() -> Duration {
   :ok(user, system, _) = Process.resource_usage() else panic("can't read the CPU time")

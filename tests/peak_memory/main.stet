@@ -5,24 +5,12 @@ import exec
 import multisample { Scissor, Target, Traffic, Transfer, Triangle, Vertex }
 import random { Rng }
 import unix { Process }
-
-data Failed { rule: Text }
-
-fn check(holds: Bool, rule: Str) {
-  if not holds { fail Failed { rule } }
-}
+import /tests/checking { check }
+import /tests/shapes { rectangle }
 
 fn peak() -> Int {
   :ok(_, _, bytes) = Process.resource_usage() else panic("can't read the peak")
   bytes
-}
-
-fn rectangle(from: (F64, F64), to: (F64, F64), z: F64, color: u32) -> List<Triangle> {
-  (first, last) = (Vertex(from.0, from.1, z), Vertex(to.0, to.1, z))
-  [
-    Triangle { corners: [first, Vertex(to.0, from.1, z), last], color },
-    Triangle { corners: [first, Vertex(from.0, to.1, z), last], color },
-  ]
 }
 
 fn check_moving_scissor() {

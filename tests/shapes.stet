@@ -1,4 +1,5 @@
-// Colors and shapes that the tests share.
+// Colors and shapes that the tests share. This isn't a .tests file, so that the programs that
+// test/ runs can import it too.
 
 import multisample { Color, Triangle, Vertex }
 
