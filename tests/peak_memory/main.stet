@@ -7,11 +7,8 @@ import random { Rng }
 import unix { Process }
 import /tests/checking { check }
 import /tests/shapes { rectangle }
-
-fn peak() -> Int {
-  :ok(_, _, bytes) = Process.resource_usage() else panic("can't read the peak")
-  bytes
-}
+import ./measuring { check_figure, check_one_draw, process_peak }
+import ./scene { Draw, Scene }
 
 fn check_moving_scissor() {
   var target = Target(16_384, 16_384, 0)
@@ -24,146 +21,7 @@ fn check_moving_scissor() {
     check(traffic.depth == Transfer { written: 2_359_296 }, "a frame's bytes of depth")
   }
 
-  check(peak() < 100_000_000, "256 frames took {peak()} bytes")
-}
-
-data Draw { triangles: List<Triangle>, scissor: Scissor? = none, is_shaded: Bool = false }
-
-// The target is cleared before each frame.
-data Scene { width: Int, height: Int, frames: List<List<Draw>> }
-
-fn Draw.run(self, edit target: Target) -> Traffic {
-  if @is_shaded {
-    target.draw_shaded(@triangles, at => at.color + u32(at.x), @scissor)
-  } else {
-    target.draw(@triangles, @scissor)
-  }
-}
-
-// Visits each square of 32 pixels that a triangle touches, within the target and the scissor.
-fn Draw.each_square(self, target: Target, visit: fn(Int, Int)) {
-  reach = @scissor else Scissor(0, 0, target.width, target.height)
-  for triangle in @triangles {
-    [a, b, c] = triangle.corners
-    columns = squares_between([a.x, b.x, c.x], reach.left, reach.right)
-    rows = squares_between([a.y, b.y, c.y], reach.top, reach.bottom)
-    for row in rows.0..rows.1 {
-      for column in columns.0..columns.1 {
-        is_apart = [(a, b, c), (b, c, a), (c, a, b)].any(((from, to, third)) => {
-          inward = side_of(from, to, third.x, third.y)
-          [(0, 0), (0, 1), (1, 0), (1, 1)].all(((across, down)) => {
-            inward * side_of(from, to, F64(32 * (column + across)), F64(32 * (row + down))) < 0.0
-          })
-        })
-
-        if not is_apart { visit(column, row) }
-      }
-    }
-  }
-}
-
-// The range of squares, one way, that the positions span between `start` and `end`.
-fn squares_between(positions: [F64; 3], start: Int, end: Int) -> (Int, Int) {
-  [a, b, c] = positions
-  low = min(a, min(b, c)).floor().to_int_clamped(start, end)
-  high = max(a, max(b, c)).ceil().to_int_clamped(start, end)
-  if low < high { (low / 32, high.ceil_div(32)) } else { (0, 0) }
-}
-
-fn side_of(from: Vertex, to: Vertex, x: F64, y: F64) -> F64 {
-  (to.x - from.x) * (y - from.y) - (to.y - from.y) * (x - from.x)
-}
-
-// README.md's table, in which each row counts at its largest.
-fn Scene.figure(self) -> Int {
-  var target = Target(@width, @height, 0), last_touched = Set<(Int, Int)>()
-  var most_squares = 0, most_for_tiles = 0, most_triangles = 0, most_touches = 0
-  for frame in @frames {
-    target.clear(0)
-    var touched = Set<(Int, Int)>(), for_tiles = 0
-    for draw in frame {
-      var touches = 0
-      draw.each_square(target, (column, row) => {
-        touched.add((column, row))
-        touches += 1
-      })
-
-      for_tiles += draw.room_for_changed_tiles(edit target)
-      most_triangles = max(most_triangles, draw.triangles.size)
-      most_touches = max(most_touches, touches)
-    }
-
-    most_squares = max(most_squares, touched.union(last_touched).size)
-    most_for_tiles = max(most_for_tiles, for_tiles)
-    last_touched = touched
-  }
-
-  draws = @frames.sum(frame => frame.size)
-  4_000_000
-    + 2_000_000 * Process.cpu_count()
-    + 64 * @width.ceil_div(32) * @height.ceil_div(32)
-    + 7500 * most_squares
-    + most_for_tiles
-    + 210 * most_triangles
-    + 32 * most_touches
-    + if draws > 1 { 50_000_000 } else { 0 }
-}
-
-// Runs the draw, and adds up the figures of the tiles whose size it changes.
-fn Draw.room_for_changed_tiles(self, edit target: Target) -> Int {
-  (old_colors, old_depths) = (target.tile_map(), target.depth_map())
-  _ = @run(edit target)
-
-  var room = 0
-  for i, tile in target.tile_map().tiles {
-    if tile == old_colors.tiles[i] { continue }
-    room += match tile.form {
-      :cleared | :single_color => 0
-      :indexed => tile.bytes
-      :expanded => 560
-    }
-  }
-
-  for i, tile in target.depth_map().tiles {
-    if tile == old_depths.tiles[i] { continue }
-    room += match tile.form {
-      :cleared | :single_plane => 0
-      :indexed => 450
-      :expanded => 560
-    }
-  }
-
-  room
-}
-
-data Measured { traffic: Traffic, peak: Int, figure: Int }
-
-// The peak leaves out the scene's own lists, and is read before any map is made.
-fn Scene.measure(self) -> Measured {
-  var target = Target(@width, @height, 0), traffic = Traffic {}, in_lists = 0
-  for frame in @frames {
-    target.clear(0)
-    for draw in frame {
-      traffic.add(draw.run(edit target))
-      in_lists += 80 * draw.triangles.size
-    }
-  }
-
-  real = peak() - in_lists
-  target = Target(1, 1, 0)
-  Measured { traffic, peak: real, figure: @figure() }
-}
-
-fn Measured.check_figure(self) {
-  check(@peak <= @figure, "the peak was {@peak} bytes, where README.md allows {@figure}")
-}
-
-// Draws once on a new target, and checks that the figure is close as well as safe.
-fn check_one_draw(width: Int, height: Int, take draw: Draw) -> Traffic {
-  measured = Scene { width, height, frames: [[draw]] }.measure()
-  measured.check_figure()
-  check(measured.figure < 2 * measured.peak, "{measured.figure} is twice {measured.peak} or more")
-  measured.traffic
+  check(process_peak() < 100_000_000, "256 frames took {process_peak()} bytes")
 }
 
 fn fill(z: F64) -> Triangle {
@@ -206,7 +64,7 @@ fn check_triangles_that_miss() {
 // What one draw frees is always too small for the next.
 fn check_growing_draws() {
   draws = List.filled_by(200, i => misses(100 + 300 * i))
-  Scene { width: 64, height: 64, frames: [draws] }.measure().check_figure()
+  check_figure(Scene { width: 64, height: 64, frames: [draws] })
 }
 
 // The corners are within `reach` of a point that may be a little way off the target.
@@ -257,7 +115,7 @@ fn check_random_scene(seed: Int) {
     List.filled_by(rng.between(1, most), _ => any_draw(edit rng, side))
   })
 
-  Scene { width: side, height: side, frames }.measure().check_figure()
+  check_figure(Scene { width: side, height: side, frames })
 }
 
 // Each draw crowds all but a scattering of the tiles further. Those few keep the memory around
@@ -275,7 +133,7 @@ fn check_growing_tiles() {
     Draw { triangles }
   })
 
-  Scene { width: 2048, height: 2048, frames: [draws] }.measure().check_figure()
+  check_figure(Scene { width: 2048, height: 2048, frames: [draws] })
 }
 
 const case_count = 14
