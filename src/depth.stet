@@ -116,9 +116,8 @@ pub simd fn Plane.test_and_store(
     }
   }
 
-  (first_high, first_low) = (@high.at_samples(left, top), @low.at_samples(left, top))
   var nearer = no_samples
-  covered.each_pixel((pixel, samples) => {
+  @each_pixel(left, top, covered, (pixel, samples, on_plane) => {
     invariant every each in 0..tile_pixels {
       every k in 0..samples_per_pixel {
         depth = @depth_in_tile(left, top, each, k)
@@ -128,11 +127,6 @@ pub simd fn Plane.test_and_store(
       }
     }
 
-    on_plane = @depths_in_pixel(first_high, first_low, pixel)
-    proof moving_to_a_pixel(@high, left, top, pixel)
-    proof moving_to_a_pixel(@low, left, top, pixel)
-    prove every k in 0..samples_per_pixel { on_plane[k] == @depth_in_tile(left, top, pixel, k) }
-    prove samples == covered.of_pixel(pixel)
     nearer.add(pixel, keep_nearer(samples, on_plane, edit depths[pixel]))
   })
 
@@ -158,8 +152,7 @@ pub simd fn Plane.store(
     }
   }
 
-  (first_high, first_low) = (@high.at_samples(left, top), @low.at_samples(left, top))
-  covered.each_pixel((pixel, samples) => {
+  @each_pixel(left, top, covered, (pixel, samples, on_plane) => {
     invariant every each in 0..tile_pixels {
       every k in 0..samples_per_pixel {
         depths[each][k]
@@ -171,12 +164,27 @@ pub simd fn Plane.store(
       }
     }
 
+    depths[pixel] = select(samples, on_plane, depths[pixel])
+  })
+}
+
+// Visits each pixel of the tile that has a covered sample, with its number, those samples, and the
+// plane's depth at all eight.
+inline fn Plane.each_pixel(
+  self,
+  left: PixelCoordinate,
+  top: PixelCoordinate,
+  covered: Mask,
+  visit: fn(Int, u8, PixelSamples),
+) {
+  (first_high, first_low) = (@high.at_samples(left, top), @low.at_samples(left, top))
+  covered.each_pixel((pixel, samples) => {
     on_plane = @depths_in_pixel(first_high, first_low, pixel)
     proof moving_to_a_pixel(@high, left, top, pixel)
     proof moving_to_a_pixel(@low, left, top, pixel)
     prove every k in 0..samples_per_pixel { on_plane[k] == @depth_in_tile(left, top, pixel, k) }
     prove samples == covered.of_pixel(pixel)
-    depths[pixel] = select(samples, on_plane, depths[pixel])
+    visit(pixel, samples, on_plane)
   })
 }
 
