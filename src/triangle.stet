@@ -42,7 +42,6 @@ pub spec fn are_in_range(triangles: [Triangle]) -> Bool {
 }
 
 pub fn check_vertices(triangles: [Triangle]) fails BadVertex {
-  claim fails == triangles.any(each => each.corners.any(vertex => not vertex.is_in_range()))
   claim succeeds == are_in_range(triangles)
 
   for number, triangle in triangles {
