@@ -269,7 +269,7 @@ pub spec fn exact_depth(corners: [Point; 3], depths: [Depth; 3], x: Int, y: Int)
   }
 }
 
-// NOTES.md's rule: a depth is the exact value, rounded down.
+// README.md's rule: a depth is the exact value, rounded down.
 pub spec fn Fraction.rounds_to(self, depth: Int) -> Bool {
   depth * @denominator <= @numerator < (depth + 1) * @denominator
 }
@@ -352,11 +352,15 @@ pub proof fn coplanar_triangles_tie(
 
   (first, second) = (exact_plane(corners, depths), exact_plane(others, other_depths))
 
-  // The first plane passes through the other's three corners, so their terms are equal fractions.
-  a_point_on_the_plane(corners, depths, others[0], other_depths[0])
-  a_point_on_the_plane(corners, depths, others[1], other_depths[1])
-  a_point_on_the_plane(corners, depths, others[2], other_depths[2])  // Two wouldn't fix a plane.
+  // Only one plane passes through three points that aren't in line. The first plane passes through
+  // each corner of the second triangle, so the two planes' terms are equal fractions.
+  prove every i in 0..3 { first.passes_through(others[i], other_depths[i]) } by {
+    a_point_on_the_plane(corners, depths, others[i], other_depths[i])
+  }
+
   three_points_fix_a_plane(first, others, other_depths)
+
+  // Equal fractions are still equal once they're rounded to fixed point.
   equal_fractions_round_alike(
     first.at_origin, first.denominator, second.at_origin, second.denominator,
   )
