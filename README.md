@@ -98,7 +98,7 @@ The few bits that name a tile's form are taken to be on chip, so they aren't cou
 ## What's proved and what's tested
 
 Proved, for every target and every call that returns:
-- **Compression loses nothing.** A new or cleared target holds only its background, and a clear keeps its size. After a draw, each sample has the color and depth that it would have if every sample were stored separately. That covers sorting into bins, the vector rasterizer, the depth test, laying new samples over old ones, and packing and unpacking both colors and depths. `samples_at` and `depths_at` return those values.
+- **Compression loses nothing.** A new or cleared target holds only its background, and a clear keeps its size. After a draw, each sample has the color and depth that it would have if every sample were stored separately. That covers sorting into squares, the vector rasterizer, the depth test, laying new samples over old ones, and packing and unpacking both colors and depths. `samples_at` and `depths_at` return those values.
 - **A sample shows the nearest triangle that covers it,** by the rounded depths. The earlier one wins a tie, and a sample that's covered is never skipped.
 - **A scissor keeps a draw inside it.** Inside it, each sample gets the color and depth that it would with no scissor. Beyond it, each keeps what it had, and the shader is never asked about a pixel.
 - **Each pixel of a resolve is the average of that pixel's eight samples,** with each channel rounded to the nearest value.
@@ -114,7 +114,7 @@ Proved of the step that stores one tile, but only tested of a whole draw:
 Where those proofs stop:
 - They're about corners once they're snapped: x and y to a 256th of a pixel, and z to 2^-24. Snapping can move the triangles of one sloping surface onto slightly different planes. Then they may not tie, and their depths take more bytes.
 - They cover any shader that doesn't panic. A table of colors stands in for it, in proved.stet.
-- That a shader isn't asked about a pixel beyond the scissor is proved of `ask` in src/bin.stet. No other code calls a shader, but that isn't proved.
+- That a shader isn't asked about a pixel beyond the scissor is proved of `ask` in src/square.stet. No other code calls a shader, but that isn't proved.
 - They assume that Stet's parallel loops give a plain loop's result.
 
 Only tested:

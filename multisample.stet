@@ -6,13 +6,13 @@ pub module
 part src/drawing, src/proofs/target
 
 import parallel
-import ./src/bin { Bin, bin_side }
 import ./src/depth { max_depth }
 import ./src/depth_tile { DepthTile }
 import ./src/grid { Rect, Sample, samples_per_pixel }
 import ./src/nearest { Stored, nearest_of }
 import ./src/outline { Outline, max_coordinate }
 import ./src/picture { average }
+import ./src/square { Square, square_side }
 import ./src/tile { Tile }
 import ./src/tile_map
 import ./src/traffic
@@ -53,16 +53,16 @@ pub type Target {
   pub readonly background: Color,
 
   // Row by row.
-  bins: List<Bin>,
+  squares: List<Square>,
 }
-  claim has_a_bin_for_each_pixel(@width, @height, @bins)
-  claim every each in @bins { each.is_compact(@background) }
+  claim has_a_square_for_each_pixel(@width, @height, @squares)
+  claim every each in @squares { each.is_compact(@background) }
 
 // The color and the depth that the target has for a sample, in whatever form its tile is.
 spec fn Target.stored(self, at: Sample) -> Stored {
   require @area().has(at.x, at.y)
 
-  @bins[bin_number(@width, at.x, at.y)].stored(@background, at)
+  @squares[square_number(@width, at.x, at.y)].stored(@background, at)
 }
 
 spec fn Target.is_cleared_to(self, background: Color) -> Bool {
@@ -100,12 +100,12 @@ pub fn Target.new(width: Side, height: Side, background: Color) -> Target {
   claim never panics
   claim result.width == width, result.height == height, result.is_cleared_to(background)
 
-  across = width.ceil_div(bin_side)
-  bins = List.filled_by(across * height.ceil_div(bin_side), number => {
-    Bin(bin_area(width, height, number % across * bin_side, number / across * bin_side))
+  across = width.ceil_div(square_side)
+  squares = List.filled_by(across * height.ceil_div(square_side), number => {
+    Square(square_area(width, height, number % across * square_side, number / across * square_side))
   })
 
-  Target { width, height, background, bins }
+  Target { width, height, background, squares }
 }
 
 // Puts every tile in the cleared form, and forgets all depths. It keeps memory only for the parts
@@ -115,7 +115,7 @@ pub fn Target.clear(edit self, background: Color) {
   claim @width == old @width, @height == old @height, @is_cleared_to(background)
 
   @background = background
-  for edit each in @bins { each.clear() }
+  for edit each in @squares { each.clear() }
 }
 
 // Draws the triangles in order, each in its own color. A sample takes a triangle's color if the
@@ -164,7 +164,7 @@ pub fn Target.resolve(self) -> Picture {
   }
 
   var pixels = List.filled(@width * @height, Color(0))
-  pixels.parallel_chunks(@width * bin_side, (start, edit band) => {
+  pixels.parallel_chunks(@width * square_side, (start, edit band) => {
     invariant every i in 0..min(start, pixels.size) {
       pixels[i] == @average_at(i % @width, i / @width)
     }
@@ -177,20 +177,20 @@ pub fn Target.resolve(self) -> Picture {
   Picture { width: @width, height: @height, pixels }
 }
 
-// Resolves the row of bins that starts at `top`.
+// Resolves the row of squares that starts at `top`.
 inline fn Target.resolve_band(self, top: Size, edit band: [Color]) {
-  proved require top % bin_side == 0, top < @height
-  proved require every i in 0..band.size { i / @width < min(bin_side, @height - top) }
+  proved require top % square_side == 0, top < @height
+  proved require every i in 0..band.size { i / @width < min(square_side, @height - top) }
   claim every i, color in band { color == @average_at(i % @width, top + i / @width) }
 
-  for left in 0..@width by bin_side {
+  for left in 0..@width by square_side {
     invariant every i, color in band {
       if i % @width < left { color == @average_at(i % @width, top + i / @width) }
     }
 
-    proof a_pixel_is_in_its_bin(@width, @height, @bins, left, top)
-    proof a_bin_has_its_own_pixels(self, left, top)
-    @bins[bin_number(@width, left, top)].resolve(@background, @width, edit band)
+    proof a_pixel_is_in_its_square(@width, @height, @squares, left, top)
+    proof a_square_has_its_own_pixels(self, left, top)
+    @squares[square_number(@width, left, top)].resolve(@background, @width, edit band)
   }
 }
 
@@ -214,8 +214,13 @@ inline fn Target.describe_tile(self, left: Size, top: Size) -> TileInfo {
   proved require @area().has(left, top), left % tile_side == 0, top % tile_side == 0
   claim @is_described_by(result, left, top)
 
-  proof a_pixel_is_in_its_bin(@width, @height, @bins, left, top)
-  proof bin.each_tile_is_compact(@bins[bin_number(@width, left, top)], @background, left, top)
+  proof a_pixel_is_in_its_square(@width, @height, @squares, left, top)
+  proof square.each_tile_is_compact(
+    @squares[square_number(@width, left, top)],
+    @background,
+    left,
+    top,
+  )
   stored = @tile_at(left, top)
   prove @has_tile(stored.unpack(@background), left, top)
   TileInfo { form: stored.form(), bytes: stored.bytes() }
@@ -265,7 +270,7 @@ pub fn Target.samples_at(self, x: Int, y: Int) -> [Color; samples_per_pixel] {
   claim never panics
   claim every k in 0..samples_per_pixel { result[k] == @stored(Sample { x, y, k }).color }
 
-  @bins[bin_number(@width, x, y)].samples_at(@background, x, y)
+  @squares[square_number(@width, x, y)].samples_at(@background, x, y)
 }
 
 // Returns the depths of a pixel's samples in the same order, in steps of 2^-24. A sample that
@@ -278,7 +283,7 @@ pub fn Target.depths_at(self, x: Int, y: Int) -> [Int?; samples_per_pixel] {
   }
 
   var depths: [Int?; samples_per_pixel] = [none; samples_per_pixel]
-  for k, depth in @bins[bin_number(@width, x, y)].depths_at(x, y) {
+  for k, depth in @squares[square_number(@width, x, y)].depths_at(x, y) {
     if depth <= max_depth { depths[k] = depth }
   }
 
@@ -307,19 +312,19 @@ fn Target.reach(self, scissor: Scissor?) -> Rect {
 }
 
 fn Target.tile_at(self, x: Size, y: Size) -> read Tile {
-  @bins[bin_number(@width, x, y)].tile_at(x, y)
+  @squares[square_number(@width, x, y)].tile_at(x, y)
 }
 
 fn Target.depth_tile_at(self, x: Size, y: Size) -> read DepthTile {
-  @bins[bin_number(@width, x, y)].depth_tile_at(x, y)
+  @squares[square_number(@width, x, y)].depth_tile_at(x, y)
 }
 
-fn bin_number(width: Side, x: Size, y: Size) -> Int {
-  y / bin_side * width.ceil_div(bin_side) + x / bin_side
+fn square_number(width: Side, x: Size, y: Size) -> Int {
+  y / square_side * width.ceil_div(square_side) + x / square_side
 }
 
-// The pixels of the bin that has (x, y).
-fn bin_area(width: Side, height: Side, x: Size, y: Size) -> Rect {
-  (left, top) = (x / bin_side * bin_side, y / bin_side * bin_side)
-  Rect { left, top, right: min(left + bin_side, width), bottom: min(top + bin_side, height) }
+// The pixels of the square that has (x, y).
+fn square_area(width: Side, height: Side, x: Size, y: Size) -> Rect {
+  (left, top) = (x / square_side * square_side, y / square_side * square_side)
+  Rect { left, top, right: min(left + square_side, width), bottom: min(top + square_side, height) }
 }

@@ -1,4 +1,4 @@
-// Shares a draw among the target's bins, which are drawn on several cores.
+// Shares a draw among the target's squares, which are drawn on several cores.
 
 part of multisample
 
@@ -22,23 +22,23 @@ inline fn Target.draw_prepared(
   proved require reach.is_within(@area())
   claim @is_drawn_from(old self, triangles, reach, shade)
 
-  // The bins move into their jobs and back, so that a small draw doesn't visit the whole target.
-  queues = @sort_into_bins(triangles, reach)
+  // The squares move into their jobs and back, so that a small draw doesn't visit the whole target.
+  queues = @sort_into_squares(triangles, reach)
   spec sorted = queues
-  var jobs = take_out(edit @bins, queues)
+  var jobs = take_out(edit @squares, queues)
   run(edit jobs, triangles, reach, @background, shade)
-  traffic = put_back(edit @bins, jobs)
-  prove every number, each in @bins {
+  traffic = put_back(edit @squares, jobs)
+  prove every number, each in @squares {
     if sorted.get(number) is some(queue) {
-      each.is_drawn_from((old @bins)[number], triangles, queue, reach, @background, shade)
+      each.is_drawn_from((old @squares)[number], triangles, queue, reach, @background, shade)
     } else {
-      identical(each, (old @bins)[number])
+      identical(each, (old @squares)[number])
     }
   }
 
-  // No bin has moved, so each sample is still found in the same one.
-  prove every number, each in @bins { each.area == (old @bins)[number].area }
-  proof each_sample_is_in_its_bin(@width, @height, old @bins)
+  // No square has moved, so each sample is still found in the same one.
+  prove every number, each in @squares { each.area == (old @squares)[number].area }
+  proof each_sample_is_in_its_square(@width, @height, old @squares)
   traffic
 }
 
@@ -72,15 +72,15 @@ inline fn run(
         }
       }
 
-      job.traffic = job.bin.draw(triangles, job.queue, reach, background, shade)
+      job.traffic = job.square.draw(triangles, job.queue, reach, background, shade)
     }
   })
 }
 
-// Makes a job for each queue, and moves its bin into it.
-fn take_out(edit bins: [Bin], take queues: Queues) -> List<Job> {
-  claim bins.size == (old bins).size
-  claim are_taken_from(result, old bins, bins, old queues)
+// Makes a job for each queue, and moves its square into it.
+fn take_out(edit squares: [Square], take queues: Queues) -> List<Job> {
+  claim squares.size == (old squares).size
+  claim are_taken_from(result, old squares, squares, old queues)
   claim every number, _ in old queues {
     any job in result { job.number == number }
   }
@@ -90,38 +90,38 @@ fn take_out(edit bins: [Bin], take queues: Queues) -> List<Job> {
     invariant jobs.size <= (old queues).size,
       every i, job in jobs { job.number == (old queues).entry_list()[i].key }
 
-    jobs.push(Job { number, queue, bin: bins[number].move_out() })
+    jobs.push(Job { number, queue, square: squares[number].move_out() })
   }
 
   jobs
 }
 
-// Returns each job's bin to its place, and adds up their traffic.
-fn put_back(edit bins: [Bin], take jobs: List<Job>) -> Traffic {
+// Returns each job's square to its place, and adds up their traffic.
+fn put_back(edit squares: [Square], take jobs: List<Job>) -> Traffic {
   proved require jobs.all_distinct(job => job.number)
   claim every job in old jobs {
-    0 <= job.number < bins.size and identical(bins[job.number], job.bin)
+    0 <= job.number < squares.size and identical(squares[job.number], job.square)
   }
 
-  claim every number, each in bins {
-    identical(each, (old bins)[number]) or any other in old jobs { other.number == number }
+  claim every number, each in squares {
+    identical(each, (old squares)[number]) or any other in old jobs { other.number == number }
   }
 
   var total = Traffic {}
   for position, job in take jobs {
-    // The bins that are back stay there, since no two jobs have the same number.
+    // The squares that are back stay there, since no two jobs have the same number.
     invariant every i in 0..position {
-      0 <= (old jobs)[i].number < bins.size
-        and identical(bins[(old jobs)[i].number], (old jobs)[i].bin)
+      0 <= (old jobs)[i].number < squares.size
+        and identical(squares[(old jobs)[i].number], (old jobs)[i].square)
     }
 
-    // The bins that have no job are left alone.
-    invariant every number, each in bins {
-      identical(each, (old bins)[number]) or any other in old jobs { other.number == number }
+    // The squares that have no job are left alone.
+    invariant every number, each in squares {
+      identical(each, (old squares)[number]) or any other in old jobs { other.number == number }
     }
 
     total.add(job.traffic)
-    bins[job.number] = take job.bin
+    squares[job.number] = take job.square
   }
 
   total
@@ -131,13 +131,13 @@ fn put_back(edit bins: [Bin], take jobs: List<Job>) -> Traffic {
 const min_parallel_triangles = 1024
 const jobs_per_batch = 4
 
-// One bin's share of a draw.
-type Job { number: Int, bin: Bin, queue: List<Size>, traffic: Traffic = Traffic {} }
+// One square's share of a draw.
+type Job { number: Int, square: Square, queue: List<Size>, traffic: Traffic = Traffic {} }
 
-// The numbers of the triangles that touch each bin, in the order they're to be drawn.
+// The numbers of the triangles that touch each square, in the order they're to be drawn.
 type Queues = Map<Int, List<Size>>
 
-fn Target.sort_into_bins(self, triangles: [Prepared?], reach: Rect) -> Queues {
+fn Target.sort_into_squares(self, triangles: [Prepared?], reach: Rect) -> Queues {
   proved require reach.is_within(@area())
 
   // The triangles that a queue leaves out would have changed nothing.
@@ -167,7 +167,7 @@ fn Target.sort_into_bins(self, triangles: [Prepared?], reach: Rect) -> Queues {
   queues
 }
 
-// Adds a triangle's number to the queue of each bin that it touches. `bounds` is the part of its
+// Adds a triangle's number to the queue of each square that it touches. `bounds` is the part of its
 // bounds that the draw can reach.
 inline fn enqueue(edit queues: Queues, width: Side, outline: Outline, bounds: Rect, number: Size) {
   proved require 0 <= bounds.left < bounds.right <= width,
@@ -178,20 +178,21 @@ inline fn enqueue(edit queues: Queues, width: Side, outline: Outline, bounds: Re
     }
   }
 
-  // Most small triangles are wholly in one bin, and sorting them is a good part of their time.
-  if outline.bounds.is_within(bin_area(width, max_coordinate, bounds.left, bounds.top)) {
+  // Most small triangles are wholly in one square, and sorting them is a good part of their time.
+  if outline.bounds.is_within(square_area(width, max_coordinate, bounds.left, bounds.top)) {
     add_to_queue(edit queues, width, bounds.left, bounds.top, number)
     return
   }
 
-  for row in bounds.top / bin_side..bounds.bottom.ceil_div(bin_side) {
-    top = row * bin_side
-    touched = outline.trim(bounds.intersection(Rect { ..bounds, top, bottom: top + bin_side }))
+  for row in bounds.top / square_side..bounds.bottom.ceil_div(square_side) {
+    top = row * square_side
+    touched = outline.trim(bounds.intersection(Rect { ..bounds, top, bottom: top + square_side }))
     if touched.is_empty() { continue }
 
-    for column in touched.left / bin_side..touched.right.ceil_div(bin_side) {
+    for column in touched.left / square_side..touched.right.ceil_div(square_side) {
       invariant every at: Sample {
-        is_done = at.y / bin_side < row or at.y / bin_side == row and at.x / bin_side < column
+        is_done =
+          at.y / square_side < row or at.y / square_side == row and at.x / square_side < column
         if at.x < width {
           if is_done {
             is_queued_if_covered(old queues, queues, width, outline, bounds, number, at)
@@ -201,7 +202,7 @@ inline fn enqueue(edit queues: Queues, width: Side, outline: Outline, bounds: Re
         }
       }
 
-      add_to_queue(edit queues, width, column * bin_side, top, number)
+      add_to_queue(edit queues, width, column * square_side, top, number)
     }
   }
 }
@@ -209,9 +210,9 @@ inline fn enqueue(edit queues: Queues, width: Side, outline: Outline, bounds: Re
 inline fn add_to_queue(edit queues: Queues, width: Side, x: Size, y: Size, number: Size) {
   proved require x < width
   claim every at: Sample {
-    is_added = at.x / bin_side == x / bin_side and at.y / bin_side == y / bin_side
+    is_added = at.x / square_side == x / square_side and at.y / square_side == y / square_side
     if at.x < width { is_queued(old queues, queues, width, number, at, is_added) }
   }
 
-  queues.get_or_insert(bin_number(width, x, y), []).push(number)
+  queues.get_or_insert(square_number(width, x, y), []).push(number)
 }

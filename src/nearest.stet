@@ -1,4 +1,5 @@
-// Which triangle a sample should show. This is only for claims, and knows nothing of tiles or bins.
+// Which triangle a sample should show. This is only for claims, and knows nothing of tiles or
+// squares.
 
 import ./grid { Color, Sample }
 import ./triangle { Fragment, Prepared }

@@ -1,10 +1,10 @@
-// How a draw's open tiles line up with a bin's slots, and a tile's samples with the target's.
+// How a draw's open tiles line up with a square's slots, and a tile's samples with the target's.
 
-part of bin
+part of square
 
 spec fn number_of(tile: OpenTile) -> Int { tile_number(tile.left, tile.top) }
 
-spec fn Bin.has_tile(self, left: Int, top: Int) -> Bool {
+spec fn Square.has_tile(self, left: Int, top: Int) -> Bool {
   @area.has(left, top) and left % tile_side == 0 and top % tile_side == 0
 }
 
@@ -18,19 +18,19 @@ spec fn has_unpainted_depths_of(tile: OpenTile, stored: DepthTile) -> Bool {
   }
 }
 
-// `positions` and `list` agree with each other, and with the bin.
-spec fn OpenTiles.belongs_to(self, bin: Bin) -> Bool {
-  bin.slots.size == tiles_per_bin
-    and (every number in 0..tiles_per_bin {
+// `positions` and `list` agree with each other, and with the square.
+spec fn OpenTiles.belongs_to(self, square: Square) -> Bool {
+  square.slots.size == tiles_per_square
+    and (every number in 0..tiles_per_square {
       if @positions[number] is some(i) { i < @list.size and number_of(@list[i]) == number }
     })
     and every i, tile in @list {
-      bin.has_tile(tile.left, tile.top)
+      square.has_tile(tile.left, tile.top)
         and @positions[number_of(tile)] is some(position)
         and position == i
         and tile.depths.left == tile.left
         and tile.depths.top == tile.top
-        and has_unpainted_depths_of(tile, bin.slots[number_of(tile)].depths)
+        and has_unpainted_depths_of(tile, square.slots[number_of(tile)].depths)
     }
 }
 
@@ -41,17 +41,17 @@ spec fn OpenTiles.color(self, at: Sample) -> Color? {
 }
 
 // The depth that a sample has so far, whether or not the draw has opened its tile.
-spec fn OpenTiles.depth(self, bin: Bin, at: Sample) -> Int {
-  position = @positions[tile_number(at.x, at.y)] else return bin.depth(at)
-  tile = @list.get(position) else return bin.depth(at)
+spec fn OpenTiles.depth(self, square: Square, at: Sample) -> Int {
+  position = @positions[tile_number(at.x, at.y)] else return square.depth(at)
+  tile = @list.get(position) else return square.depth(at)
   tile.depths.samples[at.pixel()][at.k]
 }
 
-proof fn samples_of_a_tile(bin: Bin, left: PixelCoordinate, top: PixelCoordinate) {
-  require bin.has_tile(left, top)
+proof fn samples_of_a_tile(square: Square, left: PixelCoordinate, top: PixelCoordinate) {
+  require square.has_tile(left, top)
 
   claim every at: Sample {
-    if bin.area.has(at.x, at.y) {
+    if square.area.has(at.x, at.y) {
       (tile_number(at.x, at.y) == tile_number(left, top)) == at.is_in_tile(left, top)
     }
   }
@@ -67,24 +67,30 @@ proof fn samples_of_a_tile(bin: Bin, left: PixelCoordinate, top: PixelCoordinate
 }
 
 // Whether the triangle reaches a sample, and passes the depth test there.
-spec fn OpenTiles.lets_in(self, bin: Bin, triangle: Prepared, reach: Rect, at: Sample) -> Bool {
+spec fn OpenTiles.lets_in(
+  self,
+  square: Square,
+  triangle: Prepared,
+  reach: Rect,
+  at: Sample,
+) -> Bool {
   reach.has(at.x, at.y)
     and triangle.outline.covers_sample(at)
-    and depth_of(triangle, at) < @depth(bin, at)
+    and depth_of(triangle, at) < @depth(square, at)
 }
 
 proof fn averages_of_a_tile(
-  bin: Bin,
+  square: Square,
   background: Color,
   left: PixelCoordinate,
   top: PixelCoordinate,
 ) {
-  require bin.has_tile(left, top)
+  require square.has_tile(left, top)
 
   claim every y in top..top + tile_side {
     every x in left..left + tile_side {
-      bin.average_at(background, x, y)
-        == average(bin.tile_at(left, top).unpack(background)[(y - top) * tile_side + x - left])
+      square.average_at(background, x, y)
+        == average(square.tile_at(left, top).unpack(background)[(y - top) * tile_side + x - left])
     }
   }
 }

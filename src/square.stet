@@ -1,7 +1,7 @@
-// A square of 8 by 8 tiles. A draw finishes one bin at a time, so the samples that it paints stay
-// in the processor's cache, and each tile is packed only once.
+// A square of 8 by 8 tiles. A draw finishes one square at a time, so the samples that it paints
+// stay in the processor's cache, and each tile is packed only once.
 
-part proofs/bin
+part proofs/square
 
 import ./depth { cleared_depth }
 import ./depth_tile { DepthTile }
@@ -20,31 +20,31 @@ import ./traffic { Traffic }
 import ./triangle { Fragment, Prepared }
 
 const tiles_across = 8
-const tiles_per_bin = tiles_across * tiles_across
-pub const bin_side = tiles_across * tile_side
+const tiles_per_square = tiles_across * tiles_across
+pub const square_side = tiles_across * tile_side
 
-// A bin's triangles are scattered through the draw's list, so they're fetched this far ahead.
+// A square's triangles are scattered through the draw's list, so they're fetched this far ahead.
 const prefetch_distance = 4
 
-pub type Bin {
-  // The target's pixels that are in this bin. It's cut short at the target's right and bottom.
+pub type Square {
+  // The target's pixels that are in this square. It's cut short at the target's right and bottom.
   pub readonly area: Rect,
 
-  // This is empty until a draw reaches the bin, and again after a clear.
+  // This is empty until a draw reaches the square, and again after a clear.
   slots: List<Slot> = [],
 }
-  claim is_bin_area(@area)
-  claim @slots.size == 0 or @slots.size == tiles_per_bin
+  claim is_square_area(@area)
+  claim @slots.size == 0 or @slots.size == tiles_per_square
 
-fn is_bin_area(area: Rect) -> Bool {
+fn is_square_area(area: Rect) -> Bool {
   claim never panics
 
-  area.left % bin_side == 0
-    and area.top % bin_side == 0
+  area.left % square_side == 0
+    and area.top % square_side == 0
     and 0 <= area.left < area.right <= max_coordinate
     and 0 <= area.top < area.bottom <= max_coordinate
-    and area.right - area.left <= bin_side
-    and area.bottom - area.top <= bin_side
+    and area.right - area.left <= square_side
+    and area.bottom - area.top <= square_side
 }
 
 type Slot { colors: Tile = :cleared, depths: DepthTile = :cleared }
@@ -52,28 +52,28 @@ type Slot { colors: Tile = :cleared, depths: DepthTile = :cleared }
 const cleared_tile: Tile = :cleared
 const cleared_depth_tile: DepthTile = :cleared
 
-// `positions` says where each of the bin's tiles is in `list`.
+// `positions` says where each of the square's tiles is in `list`.
 type OpenTiles {
   list: List<OpenTile> = [],
-  positions: [u8?; tiles_per_bin] = [none; tiles_per_bin],
+  positions: [u8?; tiles_per_square] = [none; tiles_per_square],
 }
 
-pub spec fn Bin.stored(self, background: Color, at: Sample) -> Stored {
+pub spec fn Square.stored(self, background: Color, at: Sample) -> Stored {
   Stored { color: @color(background, at), depth: @depth(at) }
 }
 
-spec fn Bin.color(self, background: Color, at: Sample) -> Color {
+spec fn Square.color(self, background: Color, at: Sample) -> Color {
   slot = @slots.get(tile_number(at.x, at.y)) else return background
   slot.colors.color(background, at.pixel(), at.k)
 }
 
-spec fn Bin.depth(self, at: Sample) -> Int {
+spec fn Square.depth(self, at: Sample) -> Int {
   slot = @slots.get(tile_number(at.x, at.y)) else return cleared_depth
   slot.depths.depth(at.x - at.x % tile_side, at.y - at.y % tile_side, at.pixel(), at.k)
 }
 
 // Whether every tile is as small as it can be.
-pub spec fn Bin.is_compact(self, background: Color) -> Bool {
+pub spec fn Square.is_compact(self, background: Color) -> Bool {
   every number, slot in @slots {
     (left, top) = (
       @area.left + number % tiles_across * tile_side,
@@ -83,43 +83,43 @@ pub spec fn Bin.is_compact(self, background: Color) -> Bool {
   }
 }
 
-pub fn Bin.new(area: Rect) -> Bin {
-  require is_bin_area(area)
+pub fn Square.new(area: Rect) -> Square {
+  require is_square_area(area)
 
-  Bin { area }
+  Square { area }
 }
 
-// Returns the bin without copying it, and leaves a cleared one in its place.
-pub fn Bin.move_out(edit self) -> Bin { replace(edit self, Bin(@area)) }
+// Returns the square without copying it, and leaves a cleared one in its place.
+pub fn Square.move_out(edit self) -> Square { replace(edit self, Square(@area)) }
 
-pub fn Bin.clear(edit self) {
-  claim identical(self, Bin(old @area))
+pub fn Square.clear(edit self) {
+  claim identical(self, Square(old @area))
 
-  // The next frame is likely to draw where this one did, so those bins keep their room. The others
-  // free it, or it would build up from frame to frame.
+  // The next frame is likely to draw where this one did, so those squares keep their room. The
+  // others free it, or it would build up from frame to frame.
   if @slots.is_empty() { @slots = [] } else { @slots.clear() }
 }
 
 // Returns the tile that has this pixel of the target.
-pub fn Bin.tile_at(self, x: Size, y: Size) -> read Tile {
+pub fn Square.tile_at(self, x: Size, y: Size) -> read Tile {
   if @slots.is_empty() { cleared_tile } else { @slots[tile_number(x, y)].colors }
 }
 
-pub fn Bin.depth_tile_at(self, x: Size, y: Size) -> read DepthTile {
+pub fn Square.depth_tile_at(self, x: Size, y: Size) -> read DepthTile {
   if @slots.is_empty() { cleared_depth_tile } else { @slots[tile_number(x, y)].depths }
 }
 
 inline fn tile_number(x: Size, y: Size) -> Int {
-  claim 0 <= result < tiles_per_bin
+  claim 0 <= result < tiles_per_square
 
-  y % bin_side / tile_side * tiles_across + x % bin_side / tile_side
+  y % square_side / tile_side * tiles_across + x % square_side / tile_side
 }
 
 // Each sample in `reach` shows the nearest triangle in the queue, if that's nearer than what it had
 // before. The others are as they were.
-pub spec fn Bin.is_drawn_from(
+pub spec fn Square.is_drawn_from(
   self,
-  before: Bin,
+  before: Square,
   triangles: [Prepared?],
   queue: [Size],
   reach: Rect,
@@ -141,7 +141,7 @@ pub spec fn Bin.is_drawn_from(
 }
 
 // Draws the triangles whose numbers are in `queue`, on the pixels that are in `reach`.
-pub simd fn Bin.draw(
+pub simd fn Square.draw(
   edit self,
   triangles: [Prepared?],
   queue: [Size],
@@ -154,9 +154,9 @@ pub simd fn Bin.draw(
   // A shader is never asked about a pixel beyond the scissor.
   claim before ask(_, fragment) { reach.has(fragment.x, fragment.y) }
 
-  @slots.grow_to(tiles_per_bin, Slot {})
+  @slots.grow_to(tiles_per_square, Slot {})
   var open = OpenTiles {}
-  open.list.reserve(tiles_per_bin)
+  open.list.reserve(tiles_per_square)
 
   proof a_cleared_tile_is_compact(background)
   prove if (old self).is_compact(background) { @is_compact(background) }
@@ -197,7 +197,7 @@ pub simd fn Bin.draw(
 inline fn ask(shade: pure fn(Fragment) -> Color, fragment: Fragment) -> Color { shade(fragment) }
 
 // Tests the triangle's depths, and gives it the samples that it wins in `open`.
-inline fn Bin.draw_triangle(
+inline fn Square.draw_triangle(
   self,
   edit open: OpenTiles,
   triangle: Prepared,
@@ -235,7 +235,7 @@ inline fn Bin.draw_triangle(
   })
 }
 
-inline fn Bin.draw_in_tile(
+inline fn Square.draw_in_tile(
   self,
   edit open: OpenTiles,
   triangle: Prepared,
@@ -278,7 +278,12 @@ inline fn Bin.draw_in_tile(
 }
 
 // Returns the tile's position in `open`, and first adds it if it isn't there.
-inline fn Bin.open(self, edit open: OpenTiles, left: PixelCoordinate, top: PixelCoordinate) -> u8 {
+inline fn Square.open(
+  self,
+  edit open: OpenTiles,
+  left: PixelCoordinate,
+  top: PixelCoordinate,
+) -> u8 {
   proved require open.belongs_to(self), @has_tile(left, top)
   claim open.belongs_to(self)
   claim open.positions[tile_number(left, top)] == some(result)
@@ -299,7 +304,7 @@ inline fn Bin.open(self, edit open: OpenTiles, left: PixelCoordinate, top: Pixel
 }
 
 // Stores what was painted, and returns the draw's traffic.
-inline fn Bin.close_all(edit self, take open: OpenTiles, background: Color) -> Traffic {
+inline fn Square.close_all(edit self, take open: OpenTiles, background: Color) -> Traffic {
   proved require open.belongs_to(self)
   claim if (old self).is_compact(background) { @is_compact(background) }
   claim every at: Sample {
@@ -311,7 +316,7 @@ inline fn Bin.close_all(edit self, take open: OpenTiles, background: Color) -> T
 
   var traffic = Traffic {}
   for position, edit tile in open.list {
-    invariant @slots.size == tiles_per_bin
+    invariant @slots.size == tiles_per_square
     invariant if (old self).is_compact(background) { @is_compact(background) }
     invariant every i in position..open.list.size { identical(open.list[i], (old open).list[i]) }
     invariant every at: Sample {
@@ -348,28 +353,28 @@ inline fn Bin.close_all(edit self, take open: OpenTiles, background: Color) -> T
   traffic
 }
 
-pub fn Bin.samples_at(self, background: Color, x: Size, y: Size) -> PixelSamples {
+pub fn Square.samples_at(self, background: Color, x: Size, y: Size) -> PixelSamples {
   claim never panics
   claim every k in 0..samples_per_pixel { result[k] == @color(background, Sample { x, y, k }) }
 
   @tile_at(x, y).unpack(background)[y % tile_side * tile_side + x % tile_side]
 }
 
-pub fn Bin.depths_at(self, x: PixelCoordinate, y: PixelCoordinate) -> PixelSamples {
+pub fn Square.depths_at(self, x: PixelCoordinate, y: PixelCoordinate) -> PixelSamples {
   claim every k in 0..samples_per_pixel { result[k] == @depth(Sample { x, y, k }) }
 
   (column, row) = (x % tile_side, y % tile_side)
   @depth_tile_at(x, y).unpack(x - column, y - row)[row * tile_side + column]
 }
 
-pub spec fn Bin.average_at(self, background: Color, x: Size, y: Size) -> Color {
+pub spec fn Square.average_at(self, background: Color, x: Size, y: Size) -> Color {
   opaque
 
   average(@samples_at(background, x, y))
 }
 
-// Writes each pixel's average to `band`, which has the picture's rows that this bin is in.
-pub simd fn Bin.resolve(self, background: Color, width: Size, edit band: [Color]) {
+// Writes each pixel's average to `band`, which has the picture's rows that this square is in.
+pub simd fn Square.resolve(self, background: Color, width: Size, edit band: [Color]) {
   require @area.right <= width
   claim every i, color in band {
     (x, y) = (i % width, @area.top + i / width)
@@ -391,17 +396,17 @@ pub simd fn Bin.resolve(self, background: Color, width: Size, edit band: [Color]
   })
 }
 
-pub proof fn each_tile_is_compact(bin: Bin, background: Color, left: Size, top: Size) {
-  require bin.is_compact(background),
-    bin.area.has(left, top),
+pub proof fn each_tile_is_compact(square: Square, background: Color, left: Size, top: Size) {
+  require square.is_compact(background),
+    square.area.has(left, top),
     left % tile_side == 0,
     top % tile_side == 0
 
-  spec tile = bin.tile_at(left, top)
-  claim tile.is_compact(background, bin.area.right - left, bin.area.bottom - top)
+  spec tile = square.tile_at(left, top)
+  claim tile.is_compact(background, square.area.right - left, square.area.bottom - top)
   claim every pixel in 0..tile_pixels {
     tile.unpack(background)[pixel]
-      == bin.samples_at(background, left + pixel % tile_side, top + pixel / tile_side)
+      == square.samples_at(background, left + pixel % tile_side, top + pixel / tile_side)
   }
 
   a_cleared_tile_is_compact(background)
