@@ -3,7 +3,7 @@
 
 pub module
 
-part src/drawing, src/proofs/target
+part src/drawing, src/jobs, src/sorting, src/proofs/target
 
 import parallel
 import ./src/depth { max_depth }
