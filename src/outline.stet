@@ -80,7 +80,8 @@ pub spec fn Outline.covers_sample(self, at: Sample) -> Bool {
 }
 
 // Cuts off the columns of pixels at each end of `area` that are wholly outside an edge. A slanted
-// triangle misses most of its bounds, so this takes no longer for cutting more.
+// triangle can miss thousands of columns in its bounds, so this works out where each edge crosses
+// the area, and never tries the columns one by one.
 pub inline fn Outline.trim(self, area: Rect) -> Rect {
   require not area.is_empty()
   claim result.is_within(area)
@@ -106,6 +107,8 @@ spec fn Edge.reaches_column(self, x: Int, area: Rect) -> Bool {
     or @includes(right, bottom)
 }
 
+// Keeps the columns of `area` that have a corner inside the edge. If there are none, the result is
+// empty, and its sides may have crossed.
 inline fn Edge.trim(self, area: Rect) -> Rect {
   proved require area.top < area.bottom
   claim result.is_within(area), result.top == area.top, result.bottom == area.bottom
@@ -127,12 +130,21 @@ inline fn Edge.trim(self, area: Rect) -> Rect {
   y = if @per_y > 0 { area.bottom } else { area.top }
   if @at(x * steps_per_pixel, y * steps_per_pixel) >= 0 { return area }
 
+  // Along the line at y, the edge's value at a pixel corner x is `at_zero + per_column * x`.
   (at_zero, per_column) = (@at(0, y * steps_per_pixel), @per_x * steps_per_pixel)
   if per_column > 0 {
-    Rect { ..area, left: (-at_zero).ceil_div(per_column) - 1 }
+    // The inside is to the right. The first corner there is on the right side of the first column
+    // to keep, which starts one pixel earlier.
+    first_inside = (-at_zero).ceil_div(per_column)
+    Rect { ..area, left: first_inside - 1 }
   } else if per_column < 0 {
-    Rect { ..area, right: at_zero.floor_div(-per_column) + 1 }
+    // The inside is to the left. The last corner there is on the left side of the last column to
+    // keep, which ends one pixel later.
+    last_inside = at_zero.floor_div(-per_column)
+    Rect { ..area, right: last_inside + 1 }
   } else {
+    // A level edge that cuts one column cuts them all. An earlier edge may have left `right` below
+    // `left` already, and `min` keeps it from moving back out.
     Rect { ..area, right: min(area.left, area.right) }
   }
 }

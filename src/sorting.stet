@@ -26,35 +26,42 @@ fn Target.sort_into_squares(self, triangles: [Prepared?], reach: Rect) -> Queues
     }
 
     prepared = each else continue
-    bounds = prepared.outline.bounds.intersection(reach)
-    if not bounds.is_empty() {
-      enqueue(edit queues, @width, prepared.outline, bounds, number)
+    reachable = prepared.outline.bounds.intersection(reach)
+    if not reachable.is_empty() {
+      enqueue(edit queues, @width, prepared.outline, reachable, number)
     }
   }
 
   queues
 }
 
-// Adds a triangle's number to the queue of each square that it touches. `bounds` is the part of its
-// bounds that the draw can reach.
-inline fn enqueue(edit queues: Queues, width: Side, outline: Outline, bounds: Rect, number: Size) {
-  proved require 0 <= bounds.left < bounds.right <= width,
-    0 <= bounds.top < bounds.bottom <= max_coordinate
+// Adds a triangle's number to the queue of each square that it touches. `reachable` is the part of
+// its bounding box that's in the target and the scissor.
+inline fn enqueue(
+  edit queues: Queues,
+  width: Side,
+  outline: Outline,
+  reachable: Rect,
+  number: Size,
+) {
+  proved require 0 <= reachable.left < reachable.right <= width,
+    0 <= reachable.top < reachable.bottom <= max_coordinate
   claim every at: Sample {
     if at.x < width {
-      is_queued_if_covered(old queues, queues, width, outline, bounds, number, at)
+      is_queued_if_covered(old queues, queues, width, outline, reachable, number, at)
     }
   }
 
   // Most small triangles are wholly in one square, and sorting them is a good part of their time.
-  if outline.bounds.is_within(square_area(width, max_coordinate, bounds.left, bounds.top)) {
-    add_to_queue(edit queues, width, bounds.left, bounds.top, number)
+  if is_in_one_square(outline.bounds, width, reachable.left, reachable.top) {
+    add_to_queue(edit queues, width, reachable.left, reachable.top, number)
     return
   }
 
-  for row in bounds.top / square_side..bounds.bottom.ceil_div(square_side) {
+  for row in reachable.top / square_side..reachable.bottom.ceil_div(square_side) {
     top = row * square_side
-    touched = outline.trim(bounds.intersection(Rect { ..bounds, top, bottom: top + square_side }))
+    in_row = reachable.intersection(Rect { ..reachable, top, bottom: top + square_side })
+    touched = outline.trim(in_row)
     if touched.is_empty() { continue }
 
     for column in touched.left / square_side..touched.right.ceil_div(square_side) {
@@ -63,7 +70,7 @@ inline fn enqueue(edit queues: Queues, width: Side, outline: Outline, bounds: Re
           at.y / square_side < row or at.y / square_side == row and at.x / square_side < column
         if at.x < width {
           if is_done {
-            is_queued_if_covered(old queues, queues, width, outline, bounds, number, at)
+            is_queued_if_covered(old queues, queues, width, outline, reachable, number, at)
           } else {
             is_queued(old queues, queues, width, number, at, false)
           }
@@ -73,6 +80,13 @@ inline fn enqueue(edit queues: Queues, width: Side, outline: Outline, bounds: Re
       add_to_queue(edit queues, width, column * square_side, top, number)
     }
   }
+}
+
+// Whether the bounding box is wholly in the square that has the pixel (x, y).
+inline fn is_in_one_square(bounds: Rect, width: Side, x: Size, y: Size) -> Bool {
+  // Sorting has no other use for the target's height, so the greatest one stands in for it. A box
+  // that hangs over the bottom border may then pass, which is safe, since it's in no other square.
+  bounds.is_within(square_area(width, max_coordinate, x, y))
 }
 
 inline fn add_to_queue(edit queues: Queues, width: Side, x: Size, y: Size, number: Size) {

@@ -34,13 +34,13 @@ spec fn is_queued_if_covered(
   after: Queues,
   width: Side,
   outline: Outline,
-  bounds: Rect,
+  reachable: Rect,
   number: Size,
   at: Sample,
 ) -> Bool {
   is_queued(before, after, width, number, at, true)
     or is_queued(before, after, width, number, at, false)
-      and not (bounds.has(at.x, at.y) and outline.covers_sample(at))
+      and not (reachable.has(at.x, at.y) and outline.covers_sample(at))
 }
 
 // Each job has its own square and that square's queue, and the squares with no queue are as they
