@@ -13,8 +13,6 @@ import ./outline { PixelCoordinate }
 import ./triangle { Prepared }
 
 pub type OpenDepths {
-  pub readonly left: PixelCoordinate,
-  pub readonly top: PixelCoordinate,
   pub readonly samples: TileSamples,
 
   // No sample is in two of these. There's no limit of seven until the tile is packed, since a later
@@ -25,12 +23,16 @@ pub type OpenDepths {
   forgotten: Mask,
 }
   claim are_apart(@layers)
-  claim every pixel in 0..tile_pixels {
+
+// Whether each sample whose plane is known has that plane's depth, in the tile at (left, top).
+pub spec fn OpenDepths.are_on_their_planes(self, left: Int, top: Int) -> Bool {
+  every pixel in 0..tile_pixels {
     every k in 0..samples_per_pixel {
       @forgotten.has(pixel, k)
-        or @samples[pixel][k] == depth_on(facet_in(@layers, pixel, k), @left, @top, pixel, k)
+        or @samples[pixel][k] == depth_on(facet_in(@layers, pixel, k), left, top, pixel, k)
     }
   }
+}
 
 // The facet that sample k of a pixel belongs to.
 pub spec fn OpenDepths.facet(self, pixel: Int, k: Int) -> Facet? { facet_in(@layers, pixel, k) }
@@ -53,11 +55,11 @@ pub spec fn OpenDepths.takes_form(self, tile: DepthTile, visible: Mask) -> Bool 
 }
 
 pub inline fn OpenDepths.new(
-  tile: DepthTile,
   left: PixelCoordinate,
   top: PixelCoordinate,
+  tile: DepthTile,
 ) -> OpenDepths {
-  claim result.left == left, result.top == top
+  claim result.are_on_their_planes(left, top)
   claim every pixel in 0..tile_pixels {
     every k in 0..samples_per_pixel { result.samples[pixel][k] == tile.depth(left, top, pixel, k) }
   }
@@ -70,8 +72,6 @@ pub inline fn OpenDepths.new(
   }
 
   OpenDepths {
-    left,
-    top,
     samples: tile.unpack(left, top),
     layers: tile.layers(),
     forgotten: if tile is :expanded(_) { all_samples } else { no_samples },
@@ -79,10 +79,17 @@ pub inline fn OpenDepths.new(
 }
 
 // Returns the covered samples at which the triangle is strictly nearer, and gives it those.
-pub inline fn OpenDepths.test_and_store(edit self, triangle: Prepared, covered: Mask) -> Mask {
+pub inline fn OpenDepths.test_and_store(
+  edit self,
+  left: PixelCoordinate,
+  top: PixelCoordinate,
+  triangle: Prepared,
+  covered: Mask,
+) -> Mask {
+  claim if (old self).are_on_their_planes(left, top) { @are_on_their_planes(left, top) }
   claim every pixel in 0..tile_pixels {
     every k in 0..samples_per_pixel {
-      depth = triangle.plane.depth_in_tile(@left, @top, pixel, k)
+      depth = triangle.plane.depth_in_tile(left, top, pixel, k)
       wins = covered.has(pixel, k) and depth < (old @samples)[pixel][k]
       result.has(pixel, k) == wins
         and @samples[pixel][k] == if wins { depth } else { (old @samples)[pixel][k] }
@@ -100,10 +107,10 @@ pub inline fn OpenDepths.test_and_store(edit self, triangle: Prepared, covered: 
     }
   }
 
-  won = triangle.plane.test_and_store(@left, @top, covered, edit @samples)
+  won = triangle.plane.test_and_store(left, top, covered, edit @samples)
   if won.is_empty() { return won }
 
-  proof depths_on_a_facet(triangle.facet, @left, @top)
+  proof depths_on_a_facet(triangle.facet, left, top)
   add_layer(edit @layers, Layer { facet: triangle.facet, samples: won })
   @forgotten = @forgotten.without(won)
   won
@@ -136,31 +143,41 @@ inline fn add_layer(edit layers: List<Layer>, newest: Layer) {
 // Stores the visible samples in the first form that holds them.
 pub inline fn OpenDepths.pack(self, visible: Mask) -> DepthTile {
   claim @takes_form(result, visible)
-  claim every pixel in 0..tile_pixels {
-    every k in 0..samples_per_pixel {
-      if visible.has(pixel, k) { result.depth(@left, @top, pixel, k) == @samples[pixel][k] }
-    }
-  }
+  claim if result is :expanded(stored) { stored.value == @samples }
 
   if @forgotten.intersection(visible).is_empty()
       and DepthTile.pack(@layers, visible) is some(tile) {
-    prove every pixel in 0..tile_pixels {
-      every k in 0..samples_per_pixel {
-        if visible.has(pixel, k) { tile.depth(@left, @top, pixel, k) == @samples[pixel][k] }
-      }
-    } by {
-      a_stand_in_has_the_same_depth(
-        tile.facet(pixel, k),
-        facet_in(@layers, pixel, k),
-        @left,
-        @top,
-        pixel,
-        k,
-      )
-    }
-
     return tile
   }
 
   :expanded(Box.of(@samples))
+}
+
+// The tile that `pack` returns has every visible sample's depth, though it may only store planes.
+pub proof fn packing_keeps_each_depth(
+  depths: OpenDepths,
+  tile: DepthTile,
+  visible: Mask,
+  left: Int,
+  top: Int,
+) {
+  require depths.are_on_their_planes(left, top), depths.takes_form(tile, visible)
+  require if tile is :expanded(stored) { stored.value == depths.samples }
+
+  claim every pixel in 0..tile_pixels {
+    every k in 0..samples_per_pixel {
+      if visible.has(pixel, k) { tile.depth(left, top, pixel, k) == depths.samples[pixel][k] }
+    }
+  } by {
+    if tile is not :expanded(_) {
+      a_stand_in_has_the_same_depth(
+        tile.facet(pixel, k),
+        depths.facet(pixel, k),
+        left,
+        top,
+        pixel,
+        k,
+      )
+    }
+  }
 }

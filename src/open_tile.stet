@@ -1,60 +1,47 @@
-// A tile while it's on chip, where a draw paints its samples before they're packed again.
+// A tile while it's on chip, where a draw changes its colors and depths before they're packed
+// again.
 
 import ./depth_tile { DepthTile }
 import ./grid {
-  Color, Mask, TileSamples, all_samples, full_tile_bytes, no_samples, samples_per_pixel, select,
-  splat, tile_pixels, tile_side,
+  Color, Mask, a_part_has_no_other_pixel, full_tile_bytes, samples_per_pixel, splat, tile_pixels,
 }
-import ./open_depths { OpenDepths }
+import ./open_colors { OpenColors }
+import ./open_depths { OpenDepths, packing_keeps_each_depth }
 import ./outline { PixelCoordinate }
 import ./tile { Tile }
 import ./traffic { Traffic }
+import ./triangle { Prepared }
 
-// A tile in which the current draw has covered a sample.
-pub data OpenTile {
+// A tile in which the current draw has covered a sample. It starts at the pixel (left, top).
+pub type OpenTile {
+  pub readonly left: PixelCoordinate,
+  pub readonly top: PixelCoordinate,
+  pub readonly colors: OpenColors,
+  pub readonly depths: OpenDepths,
+}
+  claim @depths.are_on_their_planes(@left, @top)
+
+pub inline fn OpenTile.new(
   left: PixelCoordinate,
   top: PixelCoordinate,
-  depths: OpenDepths,
-
-  // The draw's new colors. Only the samples in `painted` mean anything.
-  painted: Mask = no_samples,
-  samples: TileSamples = [splat(0); tile_pixels],
+  depths: DepthTile,
+) -> OpenTile {
+  OpenTile { left, top, colors: OpenColors(), depths: OpenDepths(left, top, depths) }
 }
 
-pub inline fn OpenTile.paint(edit self, mask: Mask, color_at: fn(Int, Int) -> Color) {
-  claim every pixel in 0..tile_pixels {
-    every k in 0..samples_per_pixel {
-      @painted.has(pixel, k) == (mask.has(pixel, k) or (old @painted).has(pixel, k))
-        and @samples[pixel][k]
-          == if mask.has(pixel, k) {
-            color_at(@left + pixel % tile_side, @top + pixel / tile_side)
-          } else {
-            (old @samples)[pixel][k]
-          }
-    }
-  }
-
-  @painted = @painted.union(mask)
-  mask.each_pixel((pixel, samples) => {
-    invariant every each in 0..tile_pixels {
-      every k in 0..samples_per_pixel {
-        @samples[each][k]
-          == if each < pixel and mask.has(each, k) {
-            color_at(@left + each % tile_side, @top + each / tile_side)
-          } else {
-            (old @samples)[each][k]
-          }
-      }
-    }
-
-    prove mask.of_pixel(pixel) != 0
-    color = color_at(@left + pixel % tile_side, @top + pixel / tile_side)
-    @samples[pixel] = select(samples, splat(color), @samples[pixel])
-  })
+// Gives the triangle the covered samples at which it's strictly nearer.
+pub inline fn OpenTile.draw(
+  edit self,
+  triangle: Prepared,
+  covered: Mask,
+  color_at: fn(Int, Int) -> Color,
+) {
+  nearer = @depths.test_and_store(@left, @top, triangle, covered)
+  proof a_part_has_no_other_pixel(nearer, covered)
+  @colors.paint(@left, @top, nearer, color_at)
 }
 
-// Lays the new colors over the old ones, packs those and the depths, and returns the tile's
-// traffic.
+// Stores what the draw changed in `colors` and `depths`, and returns the tile's traffic.
 pub inline fn OpenTile.close(
   edit self,
   edit colors: Tile,
@@ -66,8 +53,8 @@ pub inline fn OpenTile.close(
     every k in 0..samples_per_pixel {
       if visible.has(pixel, k) {
         colors.color(background, pixel, k)
-          == if @painted.has(pixel, k) {
-            (old @samples)[pixel][k]
+          == if @colors.painted.has(pixel, k) {
+            (old @colors.samples)[pixel][k]
           } else {
             (old colors).color(background, pixel, k)
           }
@@ -75,19 +62,19 @@ pub inline fn OpenTile.close(
     }
   }
 
-  claim if not @painted.is_empty() {
+  claim if not @colors.painted.is_empty() {
     @depths.takes_form(depths, visible) and every pixel in 0..tile_pixels {
       every k in 0..samples_per_pixel {
         if visible.has(pixel, k) {
-          depths.depth(@depths.left, @depths.top, pixel, k) == @depths.samples[pixel][k]
+          depths.depth(@left, @top, pixel, k) == @depths.samples[pixel][k]
         }
       }
     }
   }
 
   // README.md's rules for counting bytes.
-  spec stores = not (old @painted).is_empty()
-  spec loads = stores and old @painted != visible
+  spec stores = not (old @colors.painted).is_empty()
+  spec loads = stores and old @colors.painted != visible
   spec uncompressed_size = if old depths is :cleared { 0 } else { 512 }
   claim result.color.read == if loads { (old colors).bytes() } else { 0 }
   claim result.color.written == if stores { colors.bytes() } else { 0 }
@@ -99,10 +86,10 @@ pub inline fn OpenTile.close(
   claim result.uncompressed_color.written == result.uncompressed_depth.written
 
   claim if stores {
-    colors.is_smallest_for(@samples, background)
-      and colors.unpack(background) == @samples
+    colors.is_smallest_for(@colors.samples, background)
+      and colors.unpack(background) == @colors.samples
       and every pixel in 0..tile_pixels {
-        visible.of_pixel(pixel) != 0 or @samples[pixel] == splat(@samples[0][0])
+        visible.of_pixel(pixel) != 0 or @colors.samples[pixel] == splat(@colors.samples[0][0])
       }
   }
 
@@ -113,68 +100,20 @@ pub inline fn OpenTile.close(
   was_drawn_on = depths is not :cleared
   traffic.depth.read = depths.bytes()
   if was_drawn_on { traffic.uncompressed_depth.read = full_tile_bytes }
-  if @painted.is_empty() { return traffic }
+  if @colors.painted.is_empty() { return traffic }
 
-  if @painted != visible {
+  if @colors.needs_old_colors(visible) {
     traffic.color.read = colors.bytes()
     if was_drawn_on { traffic.uncompressed_color.read = full_tile_bytes }
-    @lay_over(colors, background)
   }
 
-  pad(edit @samples, visible)
-  colors = Tile.pack(@samples, background)
+  colors = @colors.pack(colors, visible, background)
   traffic.color.written = colors.bytes()
   traffic.uncompressed_color.written = full_tile_bytes
 
   depths = @depths.pack(visible)
+  proof packing_keeps_each_depth(@depths, depths, visible, @left, @top)
   traffic.depth.written = depths.bytes()
   traffic.uncompressed_depth.written = full_tile_bytes
   traffic
-}
-
-// Gives each sample that wasn't painted its stored color.
-inline fn OpenTile.lay_over(edit self, colors: Tile, background: Color) {
-  claim every pixel in 0..tile_pixels {
-    every k in 0..samples_per_pixel {
-      @samples[pixel][k]
-        == if @painted.has(pixel, k) {
-          (old @samples)[pixel][k]
-        } else {
-          colors.color(background, pixel, k)
-        }
-    }
-  }
-
-  colors.each_pixel(background, (pixel, stored) => {
-    invariant every each in 0..tile_pixels {
-      every k in 0..samples_per_pixel {
-        @samples[each][k]
-          == if each >= pixel or @painted.has(each, k) {
-            (old @samples)[each][k]
-          } else {
-            colors.color(background, each, k)
-          }
-      }
-    }
-
-    @samples[pixel] = select(@painted.of_pixel(pixel), @samples[pixel], stored)
-  })
-}
-
-// Pixels past the target's border copy a real sample, so that they never force a larger form.
-inline fn pad(edit samples: TileSamples, visible: Mask) {
-  claim every pixel in 0..tile_pixels {
-    samples[pixel]
-      == if visible.of_pixel(pixel) == 0 {
-        splat((old samples)[0][0])
-      } else {
-        (old samples)[pixel]
-      }
-  }
-
-  if visible == all_samples { return }
-  padding = splat(samples[0][0])
-  for pixel in 0..tile_pixels {
-    if visible.of_pixel(pixel) == 0 { samples[pixel] = padding }
-  }
 }

@@ -11,7 +11,6 @@ import ./grid {
   y_in_tile,
 }
 import ./nearest { Stored, depth_of, nearest_of }
-import ./open_depths { OpenDepths }
 import ./open_tile { OpenTile }
 import ./outline { PixelCoordinate, max_coordinate }
 import ./picture { average, average_tile, copy_block }
@@ -271,10 +270,8 @@ inline fn Square.draw_in_tile(
   if covered.is_empty() { return }
 
   position = @open(edit open, left, top)
-  edit tile = open.list[position]
-  nearer = tile.depths.test_and_store(triangle, covered)
-  proof a_part_has_no_other_pixel(nearer, reachable)
-  tile.paint(nearer, color_at)
+  proof a_part_has_no_other_pixel(covered, reachable)
+  open.list[position].draw(triangle, covered, color_at)
 }
 
 // Returns the tile's position in `open`, and first adds it if it isn't there.
@@ -299,7 +296,7 @@ inline fn Square.open(
   proof samples_of_a_tile(self, left, top)
   position = u8(open.list.size)
   open.positions[number] = position
-  open.list.push(OpenTile { left, top, depths: OpenDepths(@slots[number].depths, left, top) })
+  open.list.push(OpenTile(left, top, @slots[number].depths))
   position
 }
 
@@ -339,10 +336,10 @@ inline fn Square.close_all(edit self, take open: OpenTiles, background: Color) -
     visible = @area.samples_in_tile(tile.left, tile.top)
     edit slot = @slots[tile_number(tile.left, tile.top)]
     traffic.add(tile.close(edit slot.colors, edit slot.depths, visible, background))
-    proof if not tile.painted.is_empty() {
+    proof if not tile.colors.painted.is_empty() {
       a_padded_tile_is_compact(
         slot.colors,
-        tile.samples,
+        tile.colors.samples,
         background,
         @area.right - tile.left,
         @area.bottom - tile.top,

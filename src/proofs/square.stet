@@ -12,7 +12,7 @@ spec fn Square.has_tile(self, left: Int, top: Int) -> Bool {
 spec fn has_unpainted_depths_of(tile: OpenTile, stored: DepthTile) -> Bool {
   every pixel in 0..tile_pixels {
     every k in 0..samples_per_pixel {
-      tile.painted.has(pixel, k)
+      tile.colors.painted.has(pixel, k)
         or tile.depths.samples[pixel][k] == stored.depth(tile.left, tile.top, pixel, k)
     }
   }
@@ -28,8 +28,6 @@ spec fn OpenTiles.belongs_to(self, square: Square) -> Bool {
       square.has_tile(tile.left, tile.top)
         and @positions[number_of(tile)] is some(position)
         and position == i
-        and tile.depths.left == tile.left
-        and tile.depths.top == tile.top
         and has_unpainted_depths_of(tile, square.slots[number_of(tile)].depths)
     }
 }
@@ -37,7 +35,11 @@ spec fn OpenTiles.belongs_to(self, square: Square) -> Bool {
 // The color that the draw has given a sample so far.
 spec fn OpenTiles.color(self, at: Sample) -> Color? {
   tile = try @list.get(try @positions[tile_number(at.x, at.y)])
-  if tile.painted.has(at.pixel(), at.k) { tile.samples[at.pixel()][at.k] } else { none }
+  if tile.colors.painted.has(at.pixel(), at.k) {
+    tile.colors.samples[at.pixel()][at.k]
+  } else {
+    none
+  }
 }
 
 // The depth that a sample has so far, whether or not the draw has opened its tile.
