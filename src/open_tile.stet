@@ -9,7 +9,7 @@ import ./open_colors { OpenColors }
 import ./open_depths { OpenDepths, packing_keeps_each_depth }
 import ./outline { PixelCoordinate }
 import ./tile { Tile }
-import ./traffic { Traffic }
+import ./traffic { Traffic, Transfer }
 import ./triangle { Prepared }
 
 // A tile in which the current draw has covered a sample. It starts at the pixel (left, top).
@@ -41,32 +41,32 @@ pub inline fn OpenTile.draw(
   @colors.paint(@left, @top, nearer, color_at)
 }
 
-// Stores what the draw changed in `colors` and `depths`, and returns the tile's traffic.
+// Stores what the draw changed, and returns the tile's traffic.
 pub inline fn OpenTile.close(
   edit self,
-  edit colors: Tile,
-  edit depths: DepthTile,
+  edit stored_colors: Tile,
+  edit stored_depths: DepthTile,
   visible: Mask,
   background: Color,
 ) -> Traffic {
   claim every pixel in 0..tile_pixels {
     every k in 0..samples_per_pixel {
       if visible.has(pixel, k) {
-        colors.color(background, pixel, k)
+        stored_colors.color(background, pixel, k)
           == if @colors.painted.has(pixel, k) {
             (old @colors.samples)[pixel][k]
           } else {
-            (old colors).color(background, pixel, k)
+            (old stored_colors).color(background, pixel, k)
           }
       }
     }
   }
 
   claim if not @colors.painted.is_empty() {
-    @depths.takes_form(depths, visible) and every pixel in 0..tile_pixels {
+    @depths.takes_form(stored_depths, visible) and every pixel in 0..tile_pixels {
       every k in 0..samples_per_pixel {
         if visible.has(pixel, k) {
-          depths.depth(@left, @top, pixel, k) == @depths.samples[pixel][k]
+          stored_depths.depth(@left, @top, pixel, k) == @depths.samples[pixel][k]
         }
       }
     }
@@ -75,45 +75,65 @@ pub inline fn OpenTile.close(
   // README.md's rules for counting bytes.
   spec stores = not (old @colors.painted).is_empty()
   spec loads = stores and old @colors.painted != visible
-  spec uncompressed_size = if old depths is :cleared { 0 } else { 512 }
-  claim result.color.read == if loads { (old colors).bytes() } else { 0 }
-  claim result.color.written == if stores { colors.bytes() } else { 0 }
-  claim result.depth.read == (old depths).bytes()
-  claim result.depth.written == if stores { depths.bytes() } else { 0 }
+  spec uncompressed_size = if old stored_depths is :cleared { 0 } else { 512 }
+  claim result.color.read == if loads { (old stored_colors).bytes() } else { 0 }
+  claim result.color.written == if stores { stored_colors.bytes() } else { 0 }
+  claim result.depth.read == (old stored_depths).bytes()
+  claim result.depth.written == if stores { stored_depths.bytes() } else { 0 }
   claim result.uncompressed_depth.read == uncompressed_size
   claim result.uncompressed_depth.written == if stores { 512 } else { 0 }
   claim result.uncompressed_color.read == if loads { uncompressed_size } else { 0 }
   claim result.uncompressed_color.written == result.uncompressed_depth.written
 
   claim if stores {
-    colors.is_smallest_for(@colors.samples, background)
-      and colors.unpack(background) == @colors.samples
+    stored_colors.is_smallest_for(@colors.samples, background)
+      and stored_colors.unpack(background) == @colors.samples
       and every pixel in 0..tile_pixels {
         visible.of_pixel(pixel) != 0 or @colors.samples[pixel] == splat(@colors.samples[0][0])
       }
   }
 
   // No tile changes without being paid for.
-  claim stores or identical(colors, old colors) and identical(depths, old depths)
+  claim stores
+    or identical(stored_colors, old stored_colors) and identical(stored_depths, old stored_depths)
 
-  var traffic = Traffic {}
-  was_drawn_on = depths is not :cleared
-  traffic.depth.read = depths.bytes()
-  if was_drawn_on { traffic.uncompressed_depth.read = full_tile_bytes }
+  var traffic = @cost_of_loading(stored_colors, stored_depths, visible)
   if @colors.painted.is_empty() { return traffic }
 
-  if @colors.needs_old_colors(visible) {
-    traffic.color.read = colors.bytes()
-    if was_drawn_on { traffic.uncompressed_color.read = full_tile_bytes }
-  }
+  stored_colors = @colors.pack(stored_colors, visible, background)
+  stored_depths = @depths.pack(visible)
+  proof packing_keeps_each_depth(@depths, stored_depths, visible, @left, @top)
 
-  colors = @colors.pack(colors, visible, background)
-  traffic.color.written = colors.bytes()
-  traffic.uncompressed_color.written = full_tile_bytes
-
-  depths = @depths.pack(visible)
-  proof packing_keeps_each_depth(@depths, depths, visible, @left, @top)
-  traffic.depth.written = depths.bytes()
-  traffic.uncompressed_depth.written = full_tile_bytes
+  traffic.add(cost_of_storing(stored_colors, stored_depths))
   traffic
+}
+
+// Takes the tile as it was before the draw. Its depths are always read, for the depth test. Its
+// colors are only read if they're about to be stored with some of the old ones among them.
+inline fn OpenTile.cost_of_loading(
+  self,
+  stored_colors: Tile,
+  stored_depths: DepthTile,
+  visible: Mask,
+) -> Traffic {
+  reads_colors = not @colors.painted.is_empty() and @colors.needs_old_colors(visible)
+
+  // Only the depths tell whether a tile has been drawn on, since its colors may be the background.
+  uncompressed = if stored_depths is :cleared { 0 } else { full_tile_bytes }
+  Traffic {
+    color: Transfer { read: if reads_colors { stored_colors.bytes() } else { 0 } },
+    depth: Transfer { read: stored_depths.bytes() },
+    uncompressed_color: Transfer { read: if reads_colors { uncompressed } else { 0 } },
+    uncompressed_depth: Transfer { read: uncompressed },
+  }
+}
+
+// Takes the tile as the draw leaves it. Both its colors and its depths are written whole.
+inline fn cost_of_storing(stored_colors: Tile, stored_depths: DepthTile) -> Traffic {
+  Traffic {
+    color: Transfer { written: stored_colors.bytes() },
+    depth: Transfer { written: stored_depths.bytes() },
+    uncompressed_color: Transfer { written: full_tile_bytes },
+    uncompressed_depth: Transfer { written: full_tile_bytes },
+  }
 }
