@@ -114,7 +114,7 @@ Proved of the step that stores one tile, but only tested of a whole draw:
 Where those proofs stop:
 - They're about corners once they're snapped: x and y to a 256th of a pixel, and z to 2^-24. Snapping can move the triangles of one sloping surface onto slightly different planes. Then they may not tie, and their depths take more bytes.
 - They cover any shader that doesn't panic. A table of colors stands in for it, in proved.stet.
-- That a shader isn't asked about a pixel beyond the scissor is proved of `ask` in src/square.stet. No other code calls a shader, but that isn't proved.
+- That a shader isn't asked about a pixel beyond the scissor is proved of `ask` in src/square_drawing.stet. No other code calls a shader, but that isn't proved.
 - They assume that Stet's parallel loops give a plain loop's result.
 
 Only tested:
