@@ -104,28 +104,14 @@ inline fn Square.draw_triangle(
   proved require open.belongs_to(self)
   claim open.belongs_to(self)
   claim every at: Sample {
-    if @area.has(at.x, at.y) {
-      if (old open).lets_in(self, triangle, reach, at) {
-        open.depth(self, at) == depth_of(triangle, at)
-          and open.color(at) == some(color_at(at.x, at.y))
-      } else {
-        open.depth(self, at) == (old open).depth(self, at)
-          and open.color(at) == (old open).color(at)
-      }
-    }
+    is_reached = reach.has(at.x, at.y)
+    open.follows_from(old open, self, triangle, at, is_reached, color_at)
   }
 
   triangle.outline.bounds.intersection(@area.intersection(reach)).each_tile((left, top) => {
     invariant every at: Sample {
-      if @area.has(at.x, at.y) {
-        if at.is_before_tile(left, top) and (old open).lets_in(self, triangle, reach, at) {
-          open.depth(self, at) == depth_of(triangle, at)
-            and open.color(at) == some(color_at(at.x, at.y))
-        } else {
-          open.depth(self, at) == (old open).depth(self, at)
-            and open.color(at) == (old open).color(at)
-        }
-      }
+      is_reached = reach.has(at.x, at.y) and at.is_before_tile(left, top)
+      open.follows_from(old open, self, triangle, at, is_reached, color_at)
     }
 
     @draw_in_tile(edit open, triangle, reach, left, top, color_at)
@@ -144,15 +130,8 @@ inline fn Square.draw_in_tile(
   proved require open.belongs_to(self), @has_tile(left, top)
   claim open.belongs_to(self)
   claim every at: Sample {
-    if @area.has(at.x, at.y) {
-      if at.is_in_tile(left, top) and (old open).lets_in(self, triangle, reach, at) {
-        open.depth(self, at) == depth_of(triangle, at)
-          and open.color(at) == some(color_at(at.x, at.y))
-      } else {
-        open.depth(self, at) == (old open).depth(self, at)
-          and open.color(at) == (old open).color(at)
-      }
-    }
+    is_reached = reach.has(at.x, at.y) and at.is_in_tile(left, top)
+    open.follows_from(old open, self, triangle, at, is_reached, color_at)
   }
 
   proof samples_of_a_tile(self, left, top)

@@ -68,17 +68,25 @@ proof fn samples_of_a_tile(square: Square, left: PixelCoordinate, top: PixelCoor
   }
 }
 
-// Whether the triangle reaches a sample, and passes the depth test there.
-spec fn OpenTiles.lets_in(
+// What a sample of the square holds after a triangle. It has the triangle's depth and color if the
+// triangle has reached it, covers it and is strictly nearer. Otherwise it's as it was before.
+spec fn OpenTiles.follows_from(
   self,
+  before: OpenTiles,
   square: Square,
   triangle: Prepared,
-  reach: Rect,
   at: Sample,
+  is_reached: Bool,
+  color_at: fn(Int, Int) -> Color,
 ) -> Bool {
-  reach.has(at.x, at.y)
-    and triangle.outline.covers_sample(at)
-    and depth_of(triangle, at) < @depth(square, at)
+  if not square.area.has(at.x, at.y) { return true }
+
+  (depth, old_depth) = (depth_of(triangle, at), before.depth(square, at))
+  if is_reached and triangle.outline.covers_sample(at) and depth < old_depth {
+    @depth(square, at) == depth and @color(at) == some(color_at(at.x, at.y))
+  } else {
+    @depth(square, at) == old_depth and @color(at) == before.color(at)
+  }
 }
 
 proof fn averages_of_a_tile(
