@@ -85,9 +85,15 @@ pub fn Square.move_out(edit self) -> Square { replace(edit self, Square(@area)) 
 pub fn Square.clear(edit self) {
   claim identical(self, Square(old @area))
 
-  // The next frame is likely to draw where this one did, so those squares keep their room. The
-  // others free it, or it would build up from frame to frame.
-  if @slots.is_empty() { @slots = [] } else { @slots.clear() }
+  was_touched = not @slots.is_empty()
+  if was_touched {
+    // The next frame is likely to draw where this one did, so the list keeps its room.
+    @slots.clear()
+  } else {
+    // An empty list can still hold the room that an earlier clear kept. A new list holds none, so
+    // this frees it. Otherwise that room would build up from frame to frame.
+    @slots = []
+  }
 }
 
 // Returns the tile that has this pixel of the target.
