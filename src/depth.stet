@@ -180,6 +180,8 @@ inline fn Plane.each_pixel(
   (first_high, first_low) = (@high.at_samples(left, top), @low.at_samples(left, top))
   covered.each_pixel((pixel, samples) => {
     on_plane = @depths_in_pixel(first_high, first_low, pixel)
+
+    // Each visitor's proof relies on its arguments being the plane's depths and the mask's samples.
     proof moving_to_a_pixel(@high, left, top, pixel)
     proof moving_to_a_pixel(@low, left, top, pixel)
     prove every k in 0..samples_per_pixel { on_plane[k] == @depth_in_tile(left, top, pixel, k) }
