@@ -133,7 +133,7 @@ Stet's prover has shown that these hold for every target, and for every call tha
 - **A scissor keeps a draw inside it.** Inside it, each sample gets the color and depth that it would with no scissor. Beyond it, each keeps what it had, and the shader is never asked about a pixel.
 - **Each pixel of a resolve is the average of that pixel's eight samples,** with each channel rounded to the nearest value.
 - **Every tile's colors are always in the smallest form that holds them.** `tile_map` gives that form, and its bytes are those in the table above. Pixels past the target's border count as copies of the tile's first sample.
-- **Two triangles on opposite sides of a shared edge never claim the same sample, and leave no crack between the edge's ends,** however their corners are ordered. A triangle claims all that's strictly inside it, and nothing that's strictly outside.
+- **Two triangles on opposite sides of a shared edge never cover the same sample, and leave no crack between the edge's ends,** however their corners are ordered. A triangle covers all that's strictly inside it, and nothing that's strictly outside.
 - **A depth is the exact value, rounded down** to a multiple of 2^-24, and it's never outside the range of its corners' depths. Triangles tie if their snapped corners lie in one plane. Two that fold over a shared edge tie on that edge, so the later one never takes a sample there from the earlier.
 - **A draw is refused only if a vertex is out of range,** and always then. A refused draw leaves the target as it was.
 
@@ -143,7 +143,7 @@ These are proved of the step that stores one tile, but only tested of a whole dr
 
 The proofs have these limits:
 - They're about corners once they're snapped. Snapping can move the triangles of one sloping surface onto slightly different planes. Then they may not tie, and their depths take more bytes.
-- They cover any shader that doesn't panic, by letting a table of every possible answer stand in for it.
+- They cover any shader that doesn't panic, by letting an arbitrary table of colors stand in for it.
 - The package calls a shader in one place, and it's proved that this never asks about a pixel beyond the scissor. That there's no other place isn't proved.
 - They assume that Stet gives the same result on several cores as it would on one.
 
