@@ -110,6 +110,7 @@ pub inline fn OpenDepths.test_and_store(
   won = triangle.plane.test_and_store(left, top, covered, edit @samples)
   if won.is_empty() { return won }
 
+  // The depths that were just stored are those of the new layer's plane.
   proof depths_on_a_facet(triangle.facet, left, top)
   add_layer(edit @layers, Layer { facet: triangle.facet, samples: won })
   @forgotten = @forgotten.without(won)

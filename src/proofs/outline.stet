@@ -121,9 +121,10 @@ proof fn is_between_the_corners(a: Point, b: Point, c: Point, x: Int, y: Int) {
   claim min(a.x, min(b.x, c.x)) <= units_per_step * x <= max(a.x, max(b.x, c.x))
   claim min(a.y, min(b.y, c.y)) <= units_per_step * y <= max(a.y, max(b.y, c.y))
 
+  weights = (weight(b, c, x, y), weight(c, a, x, y), weight(a, b, x, y))
+
   // A mean only stays between its values if no weight is negative. Each corner's weight is measured
   // from the opposite edge, and the position is inside all three.
-  weights = (weight(b, c, x, y), weight(c, a, x, y), weight(a, b, x, y))
   prove weights.0 >= 0 and weights.1 >= 0 and weights.2 >= 0 by {
     an_edge_includes_no_negative_weight(b, c, x, y)
     an_edge_includes_no_negative_weight(c, a, x, y)
